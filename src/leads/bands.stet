@@ -1,0 +1,26 @@
+// The bands that scores fall into.
+
+// The limit is far above any scale in use, and keeps every sum of points from overflowing.
+pub type Points = Int where 0 <= it <= 1_000_000
+
+pub data Band { name: Text, min_score: Points }
+
+// Bands are listed from the lowest, which is what "cold" means, to the highest.
+pub type Bands = List<Band>
+  where it.size >= 2 and it[0].min_score == 0, "needs two or more bands, starting with min_score 0",
+    every higher in 0..it.size {
+      every lower in 0..higher { it[lower].min_score < it[higher].min_score }
+    }, "min_score must rise from each band to the next",
+    every higher in 0..it.size {
+      every lower in 0..higher { it[lower].name != it[higher].name }
+    }, "two bands have the same name"
+
+// Returns the position of the highest band that the score reaches.
+pub fn level_of(bands: Bands, score: Int) -> Size {
+  require score >= 0
+
+  claim result < bands.size
+  claim every level, band in bands { (level <= result) == (band.min_score <= score) }
+
+  bands.find_last_where(band => band.min_score <= score) else panic("the lowest band starts at 0")
+}
