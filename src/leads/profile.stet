@@ -1,0 +1,68 @@
+// The profile of an ideal customer, and how well a company fits it.
+import unicode
+import ./bands { Points }
+
+// Negative points mark a company that the team would rather not call, such as a competitor.
+pub type SignedPoints = Int where -1_000_000 <= it <= 1_000_000
+
+// A company earns the points if its attribute is one of the words, or a number in the range.
+pub data Criterion {
+  attribute: Text,
+  one_of: List<Text> = [],
+  at_least: Int? = none,
+  at_most: Int? = none,
+  points: SignedPoints,
+}
+  where one_of.is_empty() != (at_least is none and at_most is none),
+    "needs either one_of, or else at_least or at_most",
+    (at_least else Int.min_value()) <= (at_most else Int.max_value()), "at_least is above at_most"
+
+pub data Profile { base: Points = 0, criteria: List<Criterion> }
+
+// A criterion that a company met, with the value that met it.
+pub data Match { attribute: Text, value: Text, points: SignedPoints }
+
+// `points` is the highest score that the company can have.
+pub data Fit { points: Int, base: Points, matches: List<Match> } where points >= 0
+
+pub type BadAttribute = missing(Text) | not_a_number(attribute: Text, value: Text)
+
+BadAttribute is Shown {
+  fn text(self) -> Text {
+    match self {
+      :missing(attribute) => "the profile asks for \"{attribute}\", which isn't given"
+      :not_a_number(attribute, value) => "{attribute} must be a whole number, not \"{value}\""
+    }
+  }
+}
+
+// `attributes` has a company's names and values, as in ("industry", "Software"). A blank value is
+// unknown, and meets no criterion. One that's left out is refused, since a misspelled name would
+// otherwise lower every company's ceiling unnoticed.
+pub fn Profile.fit(self, attributes: [(Text, Text)]) -> Fit {
+  claim if succeeds {
+    result.points == max(0, @base + result.matches.sum(met => met.points))
+  }
+
+  values = Map.of(attributes, ((name, value)) => (unicode.name_key(name), value))
+  var matches = List<Match>()
+  for criterion in @criteria {
+    Criterion { attribute, points, .. } = criterion
+    given = values.get(unicode.name_key(attribute)) else fail BadAttribute.missing(attribute)
+    value = unicode.trim(given)
+    if criterion.is_met_by(value) { matches.push(Match { attribute, value, points }) }
+  }
+
+  Fit { points: max(0, @base + matches.sum(met => met.points)), base: @base, matches }
+}
+
+fn Criterion.is_met_by(self, value: Str) -> Bool {
+  if value.is_empty() { return false }
+  if not @one_of.is_empty() {
+    key = unicode.name_key(value)
+    return @one_of.any(word => unicode.name_key(word) == key)
+  }
+
+  number = value.to_int() else fail BadAttribute.not_a_number(@attribute, value)
+  (@at_least else number) <= number <= (@at_most else number)
+}
