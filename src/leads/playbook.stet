@@ -1,0 +1,67 @@
+// Everything that a sales team decides, and how it's read from JSON.
+import json { Json }
+import unicode
+import ./bands { Bands, Points }
+import ./fade { Fade }
+import ./profile { Profile }
+
+pub type Cap = Int where it >= 1
+
+// What each occurrence of something earns. With a cap, only that many of the newest count.
+pub data Reward { points: Points, fade: Fade, max_count: Cap? = none }
+
+pub data Action { name: Text, reward: Reward }
+
+pub data Playbook {
+  bands: Bands,
+  profile: Profile,
+  actions: List<Action>,
+  extra_roles: Reward? = none,  // for each job role that shows interest, after the first
+}
+
+// Returns the position of the action with this name, ignoring case and outer spaces.
+pub fn Playbook.find_action(self, name: Str) -> Size? {
+  if @actions.find_where(action => action.name == name) is some(exact) { return exact }
+  key = unicode.name_key(name)
+  @actions.find_where(action => unicode.name_key(action.name) == key)
+}
+
+pub type BadPlaybook = unknown_fade(Text) | repeated_action(Text)
+
+BadPlaybook is Shown {
+  fn text(self) -> Text {
+    match self {
+      :unknown_fade(name) => "there's no table \"{name}\" in fades"
+      :repeated_action(name) => "the action \"{name}\" is listed twice"
+    }
+  }
+}
+
+// In JSON, each fade table is written once, and rewards name it.
+data PlaybookFile is Json {
+  bands: Bands,
+  profile: Profile,
+  fades: Map<Text, Fade>,
+  actions: Map<Text, RewardEntry>,
+  extra_roles: RewardEntry? = none,
+}
+
+data RewardEntry is Json { points: Points, fade: Text, max_count: Cap? = none }
+
+// Unknown fields are refused, so that a misspelled cap can't go unnoticed.
+pub fn Playbook.from_json(source: [u8]) -> Playbook {
+  file = json.decode_strict<PlaybookFile>(source)
+  var actions = List<Action>(), keys = Set<Text>()
+  for name, entry in file.actions {
+    if not keys.add(unicode.name_key(name)) { fail BadPlaybook.repeated_action(name) }
+    actions.push(Action { name, reward: file.reward(entry) })
+  }
+
+  extra_roles: Reward? = if file.extra_roles is some(entry) { file.reward(entry) } else { none }
+  Playbook { bands: file.bands, profile: file.profile, actions, extra_roles }
+}
+
+fn PlaybookFile.reward(self, entry: RewardEntry) -> Reward {
+  fade = @fades.get(entry.fade) else fail BadPlaybook.unknown_fade(entry.fade)
+  Reward { points: entry.points, fade, max_count: entry.max_count }
+}
