@@ -1,0 +1,110 @@
+// Turns a company's activity into signals of interest, and says what they're worth on any day.
+import time { DayNumber }
+import ./fade
+import ./playbook { Playbook, Reward }
+
+// Something that one of a company's contacts did. `action` is a position in the playbook's actions.
+pub data Event { day: DayNumber, action: Size, role: Text? = none }
+
+pub type Source =
+  | action(Text)
+  | roles(List<Text>)  // the roles that showed interest, from the most recent
+
+// The days on which a company earned one reward, from the newest.
+pub data Signal { source: Source, reward: Reward, days: List<DayNumber> }
+
+// Returns a signal for each action that was taken, in the playbook's order, and one for the roles.
+pub fn signals_of(playbook: Playbook, events: [Event]) -> List<Signal> {
+  newest_first = events.sorted_by(event => -event.day)
+  var signals = List<Signal>()
+  for position, action in playbook.actions {
+    days = newest_first.filter(event => event.action == position).map(event => event.day)
+    if days.is_empty() { continue }
+    signals.push(Signal { source: :action(action.name), reward: action.reward, days })
+  }
+
+  if role_signal(playbook, newest_first) is some(signal) { signals.push(signal) }
+  signals
+}
+
+// Each role but the most recently active earns the reward once, dated by its own latest activity.
+// So the bonus fades as soon as only one role is still engaged.
+fn role_signal(playbook: Playbook, newest_first: [Event]) -> Signal? {
+  reward = try playbook.extra_roles
+  var latest = Map<Text, DayNumber>()
+  for event in newest_first {
+    role = event.role else continue
+    shows_interest = playbook.actions[event.action].reward.points > 0
+    if shows_interest and not latest.has(role) { latest[role] = event.day }
+  }
+
+  if latest.size < 2 { return none }
+  Signal { source: :roles(latest.keys()), reward, days: copy latest.values()[1..] }
+}
+
+// Returns the days that are within the cap. The newest are kept, since they're worth the most.
+pub fn Signal.counted_days(self) -> [DayNumber] {
+  @days.first_items(@reward.max_count else @days.size)
+}
+
+// The whole points that a signal is worth on `day`. They're rounded down once, after they're added
+// up, so that several small actions still count as they fade.
+pub spec fn exact_worth(signal: Signal, day: DayNumber) -> Int {
+  signal.reward.points * exact_percents(signal, day) / 100
+}
+
+spec fn exact_percents(signal: Signal, day: DayNumber) -> Int {
+  signal.counted_days().sum(earned => fade.percent_left(signal.reward.fade, day - earned))
+}
+
+// The points that a company has on `day`, before its fit is considered.
+pub spec fn exact_interest(signals: [Signal], day: DayNumber) -> Int {
+  signals.sum(signal => exact_worth(signal, day))
+}
+
+pub fn Signal.worth(self, day: DayNumber) -> Int {
+  claim result == exact_worth(self, day) and result >= 0
+  claim if @reward.max_count is some(cap) { result <= cap * @reward.points }
+
+  percents = @counted_days().sum(earned => fade.percent_left(@reward.fade, day - earned))
+  @reward.points * percents / 100
+}
+
+pub fn interest_on(signals: [Signal], day: DayNumber) -> Int {
+  claim result == exact_interest(signals, day) and result >= 0
+
+  var total = 0
+  for signal in signals { total += signal.worth(day) }
+  total
+}
+
+pub proof fn interest_never_grows(signals: [Signal], day: DayNumber, later: DayNumber) {
+  require day <= later
+
+  claim exact_interest(signals, later) <= exact_interest(signals, day)
+
+  prove every signal in signals { exact_worth(signal, later) <= exact_worth(signal, day) } by {
+    worth_never_grows(signal, day, later)
+  }
+
+  sum_le(signals, signal => exact_worth(signal, later), signal => exact_worth(signal, day))
+}
+
+proof fn worth_never_grows(signal: Signal, day: DayNumber, later: DayNumber) {
+  require day <= later
+
+  claim exact_worth(signal, later) <= exact_worth(signal, day)
+
+  spec steps = signal.reward.fade
+  prove every earned in signal.counted_days() {
+    fade.percent_left(steps, later - earned) <= fade.percent_left(steps, day - earned)
+  } by {
+    fade.older_is_never_worth_more(steps, day - earned, later - earned)
+  }
+
+  sum_le(
+    signal.counted_days(),
+    earned => fade.percent_left(steps, later - earned),
+    earned => fade.percent_left(steps, day - earned),
+  )
+}
