@@ -20,14 +20,11 @@ pub type Fade = List<Step>
 
 // Returns the share of its points that activity keeps when it's `age` days old.
 pub fn percent_left(fade: Fade, age: Int) -> Percent {
-  claim if age >= lifetime(fade) { result == 0 }
+  claim if age >= fade[fade.size - 1].under_days { result == 0 }
 
   step = fade.first_where(step => age < step.under_days) else return 0
   step.percent
 }
-
-// Returns an age from which activity is worth nothing.
-pub fn lifetime(fade: Fade) -> Days { fade[fade.size - 1].under_days }
 
 pub proof fn older_is_never_worth_more(fade: Fade, younger: Int, older: Int) {
   require younger <= older

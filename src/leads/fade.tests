@@ -3,7 +3,6 @@ fn step(under_days: Days, percent: Percent) -> Step { Step { under_days, percent
 test "a step ends on the day that activity reaches its age" {
   fade: Fade = [step(7, 100), step(30, 50)]
   expect [0, 6, 7, 29, 30, 9999].map(age => percent_left(fade, age)) == [100, 100, 50, 50, 0, 0]
-  expect lifetime(fade) == 30
 }
 
 test "a table that's empty, out of order or gaining is refused" {
