@@ -1,0 +1,153 @@
+// Puts a company's score, band, reasons and forecast together.
+import time { Date, DayNumber }
+import ./bands { Bands, level_of }
+import ./forecast
+import ./interest { Event, Signal }
+import ./playbook { Playbook }
+import ./scoring { Contribution, exact_score }
+
+// Where a company stands on one day, and what will happen if it does nothing more.
+pub data Assessment {
+  band: Text,
+  score: Int,
+  interest: Int,  // what the score would be with no ceiling
+  contributions: List<Contribution>,
+  decline: Decline?,  // none if it's cold already
+}
+
+pub data Decline { drops_on: Date, drops_to: Text, cold_on: Date }
+
+// Returns the contributions that raise the score most, at most `count` of them.
+pub fn Assessment.strongest_reasons(self, count: Size) -> List<Contribution> {
+  copy @contributions.filter(part => part.points > 0).first_items(count)
+}
+
+// Fails only if the company would still not be cold on the last day that has a date.
+pub fn assess(playbook: Playbook, fit: Int, events: [Event], today: Date) -> Assessment {
+  require fit >= 0
+
+  claim if succeeds { 0 <= result.score <= fit }
+  claim if succeeds {
+    result.contributions.sum(part => part.points) == result.score
+  }
+
+  claim if succeeds {
+    result.band == playbook.bands[level_of(playbook.bands, result.score)].name
+  }
+
+  day = today.day_number()
+  assess_signals(playbook.bands, signals_known_on(playbook, events, day), fit, day)
+}
+
+// Activity that's dated after `day` hasn't happened yet, so it's in neither the score nor the
+// forecast.
+fn signals_known_on(playbook: Playbook, events: [Event], day: DayNumber) -> List<Signal> {
+  interest.signals_of(playbook, events.filter(event => event.day <= day))
+}
+
+fn assess_signals(bands: Bands, signals: [Signal], fit: Int, today: DayNumber) -> Assessment {
+  require fit >= 0
+
+  claim fails == (exact_score(signals, fit, forecast.last_day) >= bands[1].min_score)
+  claim if succeeds {
+    result.score == exact_score(signals, fit, today)
+      and result.contributions.sum(part => part.points) == result.score
+      and result.band == bands[level_of(bands, result.score)].name
+      and (result.decline is none) == (result.score < bands[1].min_score)
+  }
+
+  claim if succeeds and result.decline is some(decline) {
+    is_forecast(decline, bands, signals, fit, level_of(bands, result.score))
+  }
+
+  proof interest.interest_never_grows(signals, today, forecast.last_day)
+  score = scoring.score_on(signals, fit, today)
+  level = level_of(bands, score)
+  Assessment {
+    band: bands[level].name,
+    score,
+    interest: interest.interest_on(signals, today),
+    contributions: scoring.contributions(signals, fit, today),
+    decline: if level == 0 { none } else { decline_from(level, bands, signals, fit, today) },
+  }
+}
+
+// Says that `decline` is what happens to a company whose band is at `level`.
+spec fn is_forecast(
+  decline: Decline,
+  bands: Bands,
+  signals: [Signal],
+  fit: Int,
+  level: Int,
+) -> Bool {
+  dropped = exact_score(signals, fit, decline.drops_on.day_number())
+  0 <= level < bands.size
+    and falls_below(signals, fit, bands[level].min_score, decline.drops_on)
+    and falls_below(signals, fit, bands[1].min_score, decline.cold_on)
+    and any lower in 0..level {
+      bands[lower].name == decline.drops_to
+        and bands[lower].min_score <= dropped < bands[lower + 1].min_score
+    }
+}
+
+spec fn falls_below(signals: [Signal], fit: Int, threshold: Int, on: Date) -> Bool {
+  every day: DayNumber {
+    (exact_score(signals, fit, day) < threshold) == (day >= on.day_number())
+  }
+}
+
+fn decline_from(
+  level: Size,
+  bands: Bands,
+  signals: [Signal],
+  fit: Int,
+  today: DayNumber,
+) -> Decline {
+  proved require fit >= 0 and 0 < level < bands.size
+  proved require exact_score(signals, fit, today) >= bands[level].min_score
+
+  claim fails == (exact_score(signals, fit, forecast.last_day) >= bands[1].min_score)
+  claim if succeeds { is_forecast(result, bands, signals, fit, level) }
+
+  drop_day = forecast.first_day_below(signals, fit, bands[level].min_score, today)
+  cold_day = forecast.first_day_below(signals, fit, bands[1].min_score, today)
+  proof time.date_round_trip_from_day(drop_day)
+  proof time.date_round_trip_from_day(cold_day)
+  Decline {
+    drops_on: Date.from_day_number(drop_day),
+    drops_to: bands[level_of(bands, scoring.score_on(signals, fit, drop_day))].name,
+    cold_on: Date.from_day_number(cold_day),
+  }
+}
+
+// This is the forecast as a user meets it: assess a company today, and again on a later day, with
+// no activity in between.
+pub proof fn the_forecast_comes_true(
+  playbook: Playbook,
+  fit: Int,
+  events: [Event],
+  today: Date,
+  later: Date,
+) {
+  spec first_day = today.day_number()
+  spec later_day = later.day_number()
+
+  require fit >= 0, first_day <= later_day
+  require every event in events { event.day <= first_day or event.day > later_day }
+
+  claim if assess(playbook, fit, events, today) returns before {
+    if assess(playbook, fit, events, later) returns after {
+      after.score <= before.score and came_true(before, after, later, playbook.bands[0].name)
+    }
+  }
+
+  filter_same(events, event => event.day <= first_day, event => event.day <= later_day)
+  interest.interest_never_grows(signals_known_on(playbook, events, first_day), first_day, later_day)
+}
+
+spec fn came_true(before: Assessment, after: Assessment, later: Date, cold: Text) -> Bool {
+  decline = before.decline else return before.band == cold and after.band == cold
+  (after.band == before.band) == (later.day_number() < decline.drops_on.day_number())
+    and (later != decline.drops_on or after.band == decline.drops_to)
+    and (after.band == cold) == (later.day_number() >= decline.cold_on.day_number())
+}
