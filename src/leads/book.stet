@@ -1,0 +1,132 @@
+// The library's front door. A Book takes companies, then their contacts, then what those contacts
+// did, and ranks the companies on any day.
+import time { Date }
+import unicode { name_key }
+import ./assessment { Assessment }
+import ./interest { Event }
+import ./playbook { Playbook }
+import ./profile { Fit }
+
+// The maps are keyed by `name_key`, so that case and outer spaces never split a company, a person
+// or a role in two.
+pub type Book {
+  playbook: Playbook,
+  companies: Map<Text, Company> = Map(),
+  contacts: Map<Text, Contact> = Map(),
+}
+
+type Company { name: Text, fit: Fit, events: List<Event> = [] }
+type Contact { company_key: Text, role: Text? }
+
+pub data Lead { company: Text, fit: Fit, assessment: Assessment }
+
+// A call that's refused leaves the book as it was.
+pub type Refusal =
+  | blank_company
+  | repeated_company(Text)
+  | unknown_company(Text)
+  | blank_email
+  | conflicting_contact(Text)
+  | unmatched(Text)
+  | unknown_action(Text)
+
+Refusal is Shown {
+  fn text(self) -> Text {
+    match self {
+      :blank_company => "a company needs a name"
+      :repeated_company(name) => "the company \"{name}\" is listed twice"
+      :unknown_company(name) => "there's no company \"{name}\""
+      :blank_email => "a contact needs an email address"
+      :conflicting_contact(email) => "\"{email}\" is listed already, with another company or role"
+      :unmatched(email) => "\"{email}\" belongs to no company"
+      :unknown_action(name) => "the playbook has no action \"{name}\""
+    }
+  }
+}
+
+pub fn Book.new(take playbook: Playbook) -> Book { Book { playbook } }
+
+// `attributes` has a name and a value for each attribute that the profile asks about.
+pub fn Book.add_company(edit self, name: Str, attributes: [(Text, Text)]) {
+  claim if fails { identical(self, old self) }
+
+  key = name_key(name)
+  if key.is_empty() { fail Refusal.blank_company }
+  if @companies.has(key) { fail Refusal.repeated_company(name) }
+  fit = @playbook.profile.fit(attributes)
+  @companies[key] = Company { name: unicode.trim(name), fit }
+}
+
+// A blank role is unknown, and earns no bonus. Adding the very same contact again does nothing.
+pub fn Book.add_contact(edit self, email: Str, company: Str, role: Str = "") {
+  claim if fails { identical(self, old self) }
+
+  key = name_key(email)
+  if key.is_empty() { fail Refusal.blank_email }
+  company_key = name_key(company)
+  if not @companies.has(company_key) { fail Refusal.unknown_company(company) }
+  role_key = name_key(role)
+  contact = Contact { company_key, role: if role_key.is_empty() { none } else { role_key } }
+  if @contacts.get(key) is some(known) and known != contact {
+    fail Refusal.conflicting_contact(email)
+  }
+
+  @contacts[key] = contact
+}
+
+// Credits an action to the contact's company. Activity may be recorded in any order.
+pub fn Book.record(edit self, date: Date, email: Str, action_name: Str) {
+  claim if fails { identical(self, old self) }
+
+  action = @playbook.find_action(action_name) else fail Refusal.unknown_action(action_name)
+  contact = @contacts.get(name_key(email)) else fail Refusal.unmatched(email)
+  edit company = @companies.get(contact.company_key) else panic("a contact's company is listed")
+  company.events.push(Event { day: date.day_number(), action, role: contact.role })
+}
+
+pub fn Book.lead(self, company: Str, today: Date) -> Lead {
+  claim if succeeds { is_sound(result) }
+
+  found = @companies.get(name_key(company)) else fail Refusal.unknown_company(company)
+  found.lead(@playbook, today)
+}
+
+// Returns every company, in the order to call them: by score, then by the interest that a ceiling
+// hides, then by fit, and then by name.
+pub fn Book.rank(self, today: Date) -> List<Lead> {
+  claim if succeeds { result.size == @companies.size }
+  claim if succeeds {
+    every lead in result { is_sound(lead) }
+  }
+
+  var leads = List<Lead>()
+  for _, company in @companies { leads.push(company.lead(@playbook, today)) }
+  leads.sort_by(
+    lead => (-lead.assessment.score, -lead.assessment.interest, -lead.fit.points, lead.company[..])
+  )
+  leads
+}
+
+// Returns how many activities are dated after `today`, and so are left out of that day's leads.
+pub fn Book.count_after(self, today: Date) -> Int {
+  day = today.day_number()
+  var count = 0
+  for _, company in @companies { count += company.events.count(event => event.day > day) }
+  count
+}
+
+// Says that a lead's score is within its fit, and is the sum of its contributions.
+pub spec fn is_sound(lead: Lead) -> Bool {
+  lead.assessment.score <= lead.fit.points
+    and lead.assessment.contributions.sum(part => part.points) == lead.assessment.score
+}
+
+fn Company.lead(self, playbook: Playbook, today: Date) -> Lead {
+  claim if succeeds { is_sound(result) }
+
+  Lead {
+    company: @name,
+    fit: @fit,
+    assessment: assessment.assess(playbook, @fit.points, @events, today),
+  }
+}

@@ -1,0 +1,81 @@
+import ./samples { demo_playbook }
+
+const today = Date { year: 2027, month: 1, day: 6 }
+
+// A software company's fit is 100, and any other's is 60.
+fn attributes(industry: Str) -> List<(Text, Text)> {
+  [("industry", industry), ("employees", "100"), ("country", "US")]
+}
+
+fn sample_book() -> Book {
+  var book = Book.new(demo_playbook())
+  book.add_company("Acme", attributes("Software"))
+  book.add_company("Birch", attributes("Retail"))
+  book.add_contact("ann@acme.example", "Acme", "Finance")
+  book.add_contact("Al@Acme.example", " ACME ", "Design")
+  book.add_contact("amy@acme.example", "acme", " finance")
+  book.add_contact("bo@birch.example", "Birch")
+  book
+}
+
+fn scores(book: Book) -> List<Text> {
+  book.rank(today).map(lead => "{lead.company} {lead.assessment.score}")
+}
+
+test "colleagues' activity is combined, however their names are typed" {
+  var book = sample_book()
+  book.record(today, "ann@acme.example", "webinar")
+  book.record(today, "AMY@acme.example ", "Webinar")
+  expect scores(book) == ["Acme 30", "Birch 0"]
+
+  book.record(today, "al@acme.example", "email open")
+  expect scores(book) == ["Acme 41", "Birch 0"]
+  expect book.lead("acme", today) == book.rank(today)[0]
+}
+
+test "a cap is shared by colleagues" {
+  var book = sample_book()
+  for email in ["ann@acme.example", "amy@acme.example"] {
+    book.record(today, email, "demo request")
+  }
+
+  expect scores(book) == ["Acme 40", "Birch 0"]
+}
+
+test "equal scores are ranked by interest, then fit, then name" {
+  var book = sample_book()
+  book.add_company("Alder", attributes("Retail"))
+  expect scores(book) == ["Acme 0", "Alder 0", "Birch 0"]
+  book.add_company("Cedar", attributes("Software"))
+  expect scores(book) == ["Acme 0", "Cedar 0", "Alder 0", "Birch 0"]
+
+  for _ in 0..4 { book.record(today, "ann@acme.example", "webinar") }
+  for _ in 0..5 { book.record(today, "bo@birch.example", "webinar") }
+  expect scores(book)[..2] == ["Birch 60", "Acme 60"]
+}
+
+test "activity after the day is counted apart" {
+  var book = sample_book()
+  book.record(today, "bo@birch.example", "webinar")
+  book.record(Date { ..today, day: 7 }, "bo@birch.example", "webinar")
+  expect scores(book) == ["Birch 15", "Acme 0"] and book.count_after(today) == 1
+}
+
+test "what would be lost or miscredited is refused" {
+  var book = sample_book()
+  expect book.add_company(" ", attributes("")) fails Refusal.blank_company
+  expect book.add_company("ACME", attributes("")) fails Refusal.repeated_company("ACME")
+  expect book.add_contact("", "Acme") fails Refusal.blank_email
+  expect book.add_contact("cy@acme.example", "Acme Inc") fails Refusal.unknown_company("Acme Inc")
+  expect book.record(today, "cy@x.example", "webinar") fails Refusal.unmatched("cy@x.example")
+  expect book.record(today, "bo@birch.example", "call") fails Refusal.unknown_action("call")
+  expect book.lead("Cedar", today) fails Refusal.unknown_company("Cedar")
+}
+
+test "a person has one company and one role" {
+  var book = sample_book()
+  ann = "ann@acme.example"
+  book.add_contact(ann, "acme", "FINANCE")
+  expect book.add_contact(ann, "Birch", "Finance") fails Refusal.conflicting_contact(ann)
+  expect book.add_contact(ann, "Acme", "Legal") fails Refusal.conflicting_contact(ann)
+}
