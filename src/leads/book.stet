@@ -13,6 +13,7 @@ pub type Book {
   playbook: Playbook,
   companies: Map<Text, Company> = Map(),
   contacts: Map<Text, Contact> = Map(),
+  company_keys_by_domain: Map<Text, Text> = Map(),
 }
 
 type Company { name: Text, fit: Fit, events: List<Event> = [] }
@@ -25,6 +26,8 @@ pub type Refusal =
   | blank_company
   | repeated_company(Text)
   | unknown_company(Text)
+  | bad_domain(Text)
+  | shared_domain(Text)
   | blank_email
   | conflicting_contact(Text)
   | unmatched(Text)
@@ -36,6 +39,8 @@ Refusal is Shown {
       :blank_company => "a company needs a name"
       :repeated_company(name) => "the company \"{name}\" is listed twice"
       :unknown_company(name) => "there's no company \"{name}\""
+      :bad_domain(domain) => "\"{domain}\" isn't a bare domain, such as acme.example"
+      :shared_domain(domain) => "the domain \"{domain}\" belongs to another company"
       :blank_email => "a contact needs an email address"
       :conflicting_contact(email) => "\"{email}\" is listed already, with another company or role"
       :unmatched(email) => "\"{email}\" belongs to no company"
@@ -46,24 +51,39 @@ Refusal is Shown {
 
 pub fn Book.new(take playbook: Playbook) -> Book { Book { playbook } }
 
-// `attributes` has a name and a value for each attribute that the profile asks about.
-pub fn Book.add_company(edit self, name: Str, attributes: [(Text, Text)]) {
+// `attributes` has a name and a value for each attribute that the profile asks about. An address
+// at exactly one of the `domains` belongs to this company, unless its contact names another.
+pub fn Book.add_company(edit self, name: Str, attributes: [(Text, Text)], domains: [Text] = []) {
   claim if fails { identical(self, old self) }
 
   key = name_key(name)
   if key.is_empty() { fail Refusal.blank_company }
   if @companies.has(key) { fail Refusal.repeated_company(name) }
+  for domain in domains {
+    domain_key = name_key(domain)
+    if not is_bare_domain(domain_key) { fail Refusal.bad_domain(domain) }
+    if @company_keys_by_domain.has(domain_key) { fail Refusal.shared_domain(domain) }
+  }
+
   fit = @playbook.profile.fit(attributes)
+  for domain in domains { @company_keys_by_domain[name_key(domain)] = key }
   @companies[key] = Company { name: unicode.trim(name), fit }
 }
 
-// A blank role is unknown, and earns no bonus. Adding the very same contact again does nothing.
+// This catches a URL, an address or a list that's given as a domain, which would never match.
+fn is_bare_domain(text: Str) -> Bool {
+  not text.is_empty() and not text.bytes.any(byte => byte is '/' | '@' | ',' | ';' | ' ')
+}
+
+// If the company is blank, it's found by the address's domain. A blank role is unknown, and earns
+// no bonus. Adding the very same contact again does nothing.
 pub fn Book.add_contact(edit self, email: Str, company: Str, role: Str = "") {
   claim if fails { identical(self, old self) }
 
   key = name_key(email)
   if key.is_empty() { fail Refusal.blank_email }
-  company_key = name_key(company)
+  var company_key = name_key(company)
+  if company_key.is_empty() { company_key = @company_key_by_domain(email) }
   if not @companies.has(company_key) { fail Refusal.unknown_company(company) }
   role_key = name_key(role)
   contact = Contact { company_key, role: if role_key.is_empty() { none } else { role_key } }
@@ -74,12 +94,20 @@ pub fn Book.add_contact(edit self, email: Str, company: Str, role: Str = "") {
   @contacts[key] = contact
 }
 
-// Credits an action to the contact's company. Activity may be recorded in any order.
+fn Book.company_key_by_domain(self, email: Str) -> Text {
+  address = name_key(email)
+  (_, some(domain)) = address.cut_last('@') else fail Refusal.unmatched(email)
+  @company_keys_by_domain.get(domain) else fail Refusal.unmatched(email)
+}
+
+// Credits an action to the contact's company. Someone who isn't a contact yet is matched by their
+// domain, with no role, so add the contacts first. Activity may be recorded in any order.
 pub fn Book.record(edit self, date: Date, email: Str, action_name: Str) {
   claim if fails { identical(self, old self) }
 
   action = @playbook.find_action(action_name) else fail Refusal.unknown_action(action_name)
-  contact = @contacts.get(name_key(email)) else fail Refusal.unmatched(email)
+  contact = @contacts.get(name_key(email))
+    else Contact { company_key: @company_key_by_domain(email), role: none }
   edit company = @companies.get(contact.company_key) else panic("a contact's company is listed")
   company.events.push(Event { day: date.day_number(), action, role: contact.role })
 }

@@ -79,3 +79,40 @@ test "a person has one company and one role" {
   expect book.add_contact(ann, "Birch", "Finance") fails Refusal.conflicting_contact(ann)
   expect book.add_contact(ann, "Acme", "Legal") fails Refusal.conflicting_contact(ann)
 }
+
+fn book_with_domains() -> Book {
+  var book = sample_book()
+  book.add_company("Cedar", attributes("Retail"), ["cedar.example", "Cedar.Test"])
+  book
+}
+
+test "someone with no company is matched by their domain" {
+  var book = book_with_domains()
+  book.add_contact("cy@cedar.example", "", "Legal")
+  book.record(today, "cy@cedar.example", "webinar")
+  book.record(today, "stranger@CEDAR.test", "webinar")
+  expect scores(book)[0] == "Cedar 30"
+}
+
+test "a contact's own company comes before their domain" {
+  var book = book_with_domains()
+  book.add_contact("consultant@cedar.example", "Birch")
+  book.record(today, "consultant@cedar.example", "webinar")
+  expect scores(book) == ["Birch 15", "Acme 0", "Cedar 0"]
+}
+
+test "only the exact domain matches" {
+  var book = book_with_domains()
+  email = each("x@notcedar.example", "x@eu.cedar.example", "cedar.example", "x@cedar.example@y")
+  expect book.record(today, email, "webinar") fails Refusal.unmatched(email)
+  expect book.add_contact(email, "") fails Refusal.unmatched(email)
+}
+
+test "a domain is bare, and has one owner" {
+  var book = book_with_domains()
+  expect book.add_company("Dale", attributes(""), [
+    "dale.example", "CEDAR.example",
+  ]) fails Refusal.shared_domain("CEDAR.example")
+  domain = each("", "https://dale.example", "@dale.example", "dale.example,")
+  expect book.add_company("Dale", attributes(""), [domain]) fails Refusal.bad_domain(domain)
+}
