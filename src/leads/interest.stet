@@ -8,7 +8,7 @@ pub data Event { day: DayNumber, action: Size, role: Text? = none }
 
 pub type Source =
   | action(Text)
-  | roles(List<Text>)  // the roles that showed interest, from the most recent
+  | roles(List<Text>)  // the roles that showed interest, from the most recent, and then by name
 
 // The days on which a company earned one reward, from the newest.
 pub data Signal { source: Source, reward: Reward, days: List<DayNumber> }
@@ -39,7 +39,12 @@ fn role_signal(playbook: Playbook, newest_first: [Event]) -> Signal? {
   }
 
   if latest.size < 2 { return none }
-  Signal { source: :roles(latest.keys()), reward, days: copy latest.values()[1..] }
+  roles = latest.entry_list().sorted_by(role => (-role.value, role.key[..]))
+  Signal {
+    source: :roles(roles.map(role => role.key)),
+    reward,
+    days: roles[1..].map(role => role.value),
+  }
 }
 
 // Returns the days that are within the cap. The newest are kept, since they're worth the most.

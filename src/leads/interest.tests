@@ -43,3 +43,8 @@ test "the bonus fades with the role that went quiet, however busy the other is" 
   busy = [event(0, demo_request, "design"), event(10, demo_request, "design")]
   expect interest(busy + [quiet], 10) == 40 + 5
 }
+
+test "roles that were last active on the same day are listed by name" {
+  events = [event(0, webinar, "legal"), event(0, webinar, "design"), event(1, webinar, "sales")]
+  expect signals_of(demo_playbook(), events).last()?.source == :roles(["sales", "design", "legal"])
+}
