@@ -1,0 +1,79 @@
+// Fills a Book from CSV text, as a CRM or a spreadsheet exports it. Columns are found by name, in
+// any order and any case, and others are ignored. If a row is refused, those above it stay added.
+import csv
+import time
+import unicode
+import ./book { Book, Refusal }
+
+// A row that couldn't be used. The header is line 1.
+pub data BadRow { line: Int, message: Text }
+
+BadRow is Shown {
+  fn text(self) -> Text { "line {@line}: {@message}" }
+}
+
+// What to do with a row whose address belongs to no company.
+pub type Unmatched = refuse | skip
+
+// Needs the column `company`, and one for each attribute in the profile. If there's a column
+// `domains`, it lists them with spaces between.
+pub fn add_companies(edit book: Book, text: Str) {
+  var rows = reader(text, ["company"])
+  while rows.next() {
+    attributes = List.filled_by(rows.names.size, at => (rows.names[at], rows.row[at]))
+    domains = (rows.get("domains") else "").words().map(domain => copy domain)
+    book.add_company(cell(rows, "company"), attributes, domains) catch e {
+      fail BadRow { line: rows.line, message: "{e}" }
+    }
+  }
+}
+
+// Needs the columns `email`, `company` and `role`. Returns the rows that were skipped.
+pub fn add_contacts(edit book: Book, text: Str, unmatched: Unmatched = :refuse) -> List<BadRow> {
+  var rows = reader(text, ["email", "company", "role"]), skipped = List<BadRow>()
+  while rows.next() {
+    book.add_contact(cell(rows, "email"), cell(rows, "company"), cell(rows, "role")) catch refusal {
+      skipped.push(skip_or_fail(refusal, rows.line, unmatched))
+    }
+  }
+
+  skipped
+}
+
+// Needs the columns `date`, `email` and `action`. Returns the rows that were skipped.
+pub fn add_activity(edit book: Book, text: Str, unmatched: Unmatched = :refuse) -> List<BadRow> {
+  var rows = reader(text, ["date", "email", "action"]), skipped = List<BadRow>()
+  while rows.next() {
+    written = cell(rows, "date")
+    date = time.Date.parse(written.trim())
+      else fail BadRow { line: rows.line, message: "\"{written}\" isn't a date like 2027-01-31" }
+    book.record(date, cell(rows, "email"), cell(rows, "action")) catch refusal {
+      skipped.push(skip_or_fail(refusal, rows.line, unmatched))
+    }
+  }
+
+  skipped
+}
+
+fn reader(text: Str, needed_columns: [Str]) -> csv.Reader {
+  var rows = csv.named_reader(text, ',')
+  rows.rename_columns(name => unicode.name_key(name))
+  for column in needed_columns {
+    if not rows.names.has(column) {
+      fail BadRow { line: rows.line, message: "there's no column \"{column}\"" }
+    }
+  }
+
+  rows
+}
+
+fn cell(rows: csv.Reader, column: Str) -> Str {
+  rows.get(column) else panic("the reader checked that the column is there")
+}
+
+fn skip_or_fail(refusal: Refusal, line: Int, unmatched: Unmatched) -> BadRow {
+  claim succeeds == (refusal is :unmatched(_) and unmatched == :skip)
+
+  row = BadRow { line, message: "{refusal}" }
+  if refusal is :unmatched(_) and unmatched == :skip { row } else { fail row }
+}

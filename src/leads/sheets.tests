@@ -1,0 +1,78 @@
+import ./samples { demo_playbook }
+
+const companies = "company,domains,industry,employees,country\nAcme,acme.example,Software,90,US\n"
+
+fn acme_book() -> Book {
+  var book = Book.new(demo_playbook())
+  add_companies(edit book, companies)
+  book
+}
+
+fn top_score(book: Book) -> Int {
+  book.rank(time.Date { year: 2027, month: 1, day: 6 })[0].assessment.score
+}
+
+test "a spreadsheet's export is read as it comes" {
+  var book = Book.new(demo_playbook())
+  add_companies(
+    edit book,
+    "\u{feff}Country, Company ,Industry,Employees,Domains,,\r\n"
+      + "US,\"Acme, Inc.\",Software,90,a.example  b.example,,\r\n\r\n",
+  )
+  _ = add_contacts(
+    edit book,
+    "Role,Email,Company\nCFO,ann@x.example,\"acme, inc.\"\nCTO,al@b.example,",
+  )
+  _ = add_activity(
+    edit book,
+    "Action,Date,Email,Notes\nwebinar, 2027-01-06,ann@x.example,\nwebinar,2027-01-06,al@b.example,hi",
+  )
+  expect top_score(book) == 15 + 15 + 10
+}
+
+test "unmatched rows are skipped only on request, and are returned" {
+  activity = "date,email,action\n2027-01-06,x@y,webinar\n2027-01-06,ann@acme.example,webinar\n"
+  unmatched = BadRow { line: 2, message: `"x@y" belongs to no company` }
+  var book = acme_book()
+  expect add_activity(edit book, activity) fails BadRow { line: 2, .. }
+  expect add_activity(edit book, activity, :skip) == [unmatched]
+  expect add_contacts(edit book, "email,company,role\nx@y,,\n", :skip) == [unmatched]
+  expect top_score(book) == 15
+}
+
+// Returns the message with which some rows of activity are refused.
+fn refusal_of(activity: Str) -> Text {
+  var book = acme_book()
+  _ = add_activity(edit book, activity, :skip) catch e { return "{e}" }
+  "accepted"
+}
+
+test "any other mistake is refused, with its line" {
+  expect refusal_of("date,email\n") == `line 1: there's no column "action"`
+  expect refusal_of("") == `line 1: there's no column "date"`
+  expect refusal_of("date,email,action\n\n2027-02-30,x@y,webinar")
+    == `line 3: "2027-02-30" isn't a date like 2027-01-31`
+  expect refusal_of("date,email,action\n2027-01-06,x@y,call")
+    == `line 2: the playbook has no action "call"`
+  expect refusal_of("date,email,action\n2027-01-06,x@y")
+    == "a row has a different number of cells than the header, on line 2"
+
+  var book = acme_book()
+  expect add_companies(edit book, "company,industry\nBirch,Retail\n") fails BadRow {
+    line: 2,
+    message: `the profile asks for "employees", which isn't given`,
+  }
+
+  expect add_contacts(edit book, "email,company,role\nx@y,Acne,\n", :skip) fails BadRow {
+    line: 2,
+    message: `there's no company "Acne"`,
+  }
+}
+
+// Changes one byte of the companies, or cuts them off there.
+test "damaged input is read or refused, and never panics" (position: u8, new_byte: u8?) {
+  var damaged = copy companies.bytes, book = Book.new(demo_playbook())
+  at = Int(position) % damaged.size
+  if new_byte is some(byte) { damaged[at] = byte } else { damaged.truncate(at) }
+  add_companies(edit book, damaged.utf8_lossy()) catch _ {}
+}
