@@ -9,7 +9,7 @@ pub const last_day: DayNumber = 2_932_896
 pub data BeyondCalendar {}
 
 BeyondCalendar is Shown {
-  fn text(self) -> Text { "its interest wouldn't fade until after the year 9999" }
+  fn text(self) -> Text { "a company wouldn't go cold until after the year 9999" }
 }
 
 // Returns the first day on which the score is below `threshold`. Scores only fall, so it can
