@@ -19,7 +19,8 @@ data Options {
 }
 
 type Command =
-  | rank(folder: cli.File)  // list every company, in the order to call them
+  | rank(folder: cli.File)                    // list every company, in the order to call them
+  | explain(folder: cli.File, company: Text)  // show all that goes into one company's score
 
 Options is cli.Cli { on as "--on DATE", command as "COMMAND" }
 
@@ -56,14 +57,20 @@ fn local_date() -> time.Date { zone.local(system.time_zone()).to_local(Clock.now
 
 fn run(options: Options) -> Text {
   today = options.on else local_date()
-  :rank(folder) = options.command
+  folder = match options.command {
+    :rank(given) | :explain(given, _) => given
+  }
+
   book = load_book(folder.path(), if options.skip_unmatched { :skip } else { :refuse })
   later = book.count_after(today)
   if later > 0 {
     print_message("left out {later.with_noun("activity", "activities")} after {today}")
   }
 
-  report.ranking(book.rank(today))
+  match options.command {
+    :rank(_) => report.ranking(book.rank(today))
+    :explain(_, company) => report.explanation(book.lead(company, today))
+  }
 }
 
 fn main() -> u8 {

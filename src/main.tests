@@ -92,3 +92,37 @@ test "a reader that goes away ends the tool with 141" with scenarios {
     expect process.wait_for_exit(1m) == 141
   })
 }
+
+fn explain(company: Str) -> CommandResult {
+  run_command("explain demo '{company}' --on 2027-01-06")
+}
+
+test "explain shows every part of a score and a fit" with scenarios {
+  with_demo(() => {
+    expect explain("corner bakery").stdout == """
+      Corner Bakery is cool. With no new activity, it goes cold on 2027-03-03.
+
+      Score            25
+        demo request  +40  1 counted, last on 2027-01-02
+        pricing page  +24  3 counted, 1 over the cap, last on 2027-01-05
+        fit ceiling   -39  a score is never above the fit
+
+      Fit         25
+        base     +15
+        country  +10  US
+
+      """
+    acme = explain("Acme Freight").stdout
+    expect acme.contains("it drops to warm on 2027-01-12, and goes cold on 2027-02-27.\n")
+    expect acme.contains("  3 roles       +12  operations, finance, engineering\n")
+    rival = explain("Rival Inc").stdout
+    expect rival.starts_with("Rival Inc is cold.\n") and rival.contains("  floor       +40")
+  })
+}
+
+test "explain refuses a company that isn't listed" with scenarios {
+  with_demo(() => {
+    expect explain("Acme")
+      == CommandResult { exit_code: 1, stderr: "lead-bands: there's no company \"Acme\"\n" }
+  })
+}

@@ -1,7 +1,9 @@
 // How the command shows leads.
+import printf
 import unicode
 import ./leads/assessment { Assessment }
 import ./leads/book { Lead }
+import ./leads/profile { Fit }
 import ./leads/scoring { Reason }
 
 const reasons_shown = 3
@@ -39,6 +41,56 @@ fn reasons_in_brief(standing: Assessment) -> Text {
   }
 
   terms.join(", ")
+}
+
+// Returns a company's band and forecast, and every part of its score and its fit.
+pub fn explanation(lead: Lead) -> Text {
+  standing = lead.assessment
+  var heading = "{lead.company} is {standing.band}."
+  if standing.decline is some(decline) {
+    heading.add(" With no new activity, it ")
+    if decline.drops_on != decline.cold_on {
+      heading.add("drops to {decline.drops_to} on {decline.drops_on}, and ")
+    }
+
+    heading.add("goes cold on {decline.cold_on}.")
+  }
+
+  "{printf.replace_control_chars(heading)}\n\n{score_table(standing)}\n{fit_table(lead.fit)}"
+}
+
+fn score_table(standing: Assessment) -> Text {
+  var rows: List<List<Text>> = [["Score", "{standing.score}"]]
+  for part in standing.contributions {
+    rows.push(["  {title(part.reason)}", signed(part.points), details(part.reason)])
+  }
+
+  unicode.format_table(rows, [:left, :right])
+}
+
+fn fit_table(fit: Fit) -> Text {
+  var rows: List<List<Text>> = [["Fit", "{fit.points}"], ["  base", signed(fit.base)]]
+  for met in fit.matches {
+    rows.push(["  {met.attribute}", signed(met.points), met.value])
+  }
+
+  shortfall = fit.points - fit.base - fit.matches.sum(met => met.points)
+  if shortfall > 0 {
+    rows.push(["  floor", signed(shortfall), "a fit is never below 0"])
+  }
+
+  unicode.format_table(rows, [:left, :right])
+}
+
+fn details(reason: Reason) -> Text {
+  match reason {
+    :action(repeats) => {
+      capped = if repeats.over_cap > 0 { ", {repeats.over_cap} over the cap" } else { "" }
+      "{repeats.counted} counted{capped}, last on {repeats.latest}"
+    }
+    :roles(names) => names.join(", ")
+    :fit_ceiling => "a score is never above the fit"
+  }
 }
 
 fn signed(points: Int) -> Text {
