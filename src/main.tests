@@ -27,8 +27,8 @@ const demo_ranking = """
   Birch Labs       warm     30   90  2027-01-11  2027-02-13  webinar +26, pricing page +4
   Corner Bakery    cool     25   25  2027-03-03  2027-03-03  demo request +40, pricing page +24, fit ceiling -39
   Elm Analytics    cool     10   65  2027-01-13  2027-01-13  webinar +6, pricing page +4
-  Rival Inc        cold      0    0  -           -           demo request +40, fit ceiling -40
   Dunmore Systems  cold      0  100  -           -
+  Rival Inc        cold      0    0  -           -           demo request +40, fit ceiling -40
 
   """
 

@@ -119,8 +119,8 @@ pub fn Book.lead(self, company: Str, today: Date) -> Lead {
   found.lead(@playbook, today)
 }
 
-// Returns every company, in the order to call them: by score, then by the interest that a ceiling
-// hides, then by fit, and then by name.
+// Returns every company, in the order to call them: by score, then by fit, then by the interest
+// that a ceiling hides, and then by name.
 pub fn Book.rank(self, today: Date) -> List<Lead> {
   claim if succeeds { result.size == @companies.size }
   claim if succeeds {
@@ -130,7 +130,7 @@ pub fn Book.rank(self, today: Date) -> List<Lead> {
   var leads = List<Lead>()
   for _, company in @companies { leads.push(company.lead(@playbook, today)) }
   leads.sort_by(
-    lead => (-lead.assessment.score, -lead.assessment.interest, -lead.fit.points, lead.company[..])
+    lead => (-lead.assessment.score, -lead.fit.points, -lead.assessment.interest, lead.company[..])
   )
   leads
 }

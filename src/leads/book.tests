@@ -42,7 +42,7 @@ test "a cap is shared by colleagues" {
   expect scores(book) == ["Acme 40", "Birch 0"]
 }
 
-test "equal scores are ranked by interest, then fit, then name" {
+test "equal scores are ranked by fit, then interest, then name" {
   var book = sample_book()
   book.add_company("Alder", attributes("Retail"))
   expect scores(book) == ["Acme 0", "Alder 0", "Birch 0"]
@@ -51,7 +51,9 @@ test "equal scores are ranked by interest, then fit, then name" {
 
   for _ in 0..4 { book.record(today, "ann@acme.example", "webinar") }
   for _ in 0..5 { book.record(today, "bo@birch.example", "webinar") }
-  expect scores(book)[..2] == ["Birch 60", "Acme 60"]
+  book.add_contact("di@alder.example", "Alder")
+  for _ in 0..4 { book.record(today, "di@alder.example", "webinar") }
+  expect scores(book) == ["Acme 60", "Birch 60", "Alder 60", "Cedar 0"]
 }
 
 test "activity after the day is counted apart" {
