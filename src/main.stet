@@ -1,6 +1,7 @@
 // The command, which fills a Book from a folder of files and prints its leads.
 import cli
 import io
+import json
 import printf
 import system
 import time
@@ -15,6 +16,7 @@ import ./report
 data Options {
   on: time.Date?,        // the day to score, if it isn't today
   skip_unmatched: Bool,  // list and skip people who belong to no company
+  json: Bool,            // print JSON, for another program
   command: Command,
 }
 
@@ -68,7 +70,9 @@ fn run(options: Options) -> Text {
   }
 
   match options.command {
+    :rank(_) if options.json => json.encode(book.rank(today)) + "\n"
     :rank(_) => report.ranking(book.rank(today))
+    :explain(_, company) if options.json => json.encode(book.lead(company, today)) + "\n"
     :explain(_, company) => report.explanation(book.lead(company, today))
   }
 }

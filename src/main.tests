@@ -126,3 +126,24 @@ test "explain refuses a company that isn't listed" with scenarios {
       == CommandResult { exit_code: 1, stderr: "lead-bands: there's no company \"Acme\"\n" }
   })
 }
+
+test "both commands can print JSON" with scenarios {
+  with_demo(() => {
+    one = run_command("explain demo 'Corner Bakery' --on 2027-01-06 --json").stdout
+    expect one
+      == `{"company":"Corner Bakery","fit":{"points":25,"base":15,"matches":[`
+        + `{"attribute":"country","value":"US","points":10}]},`
+        + `"assessment":{"band":"cool","score":25,"interest":64,"contributions":[`
+        + `{"reason":{"type":"action","name":"demo request","counted":1,"over_cap":0,`
+        + `"latest":"2027-01-02"},"points":40},`
+        + `{"reason":{"type":"action","name":"pricing page","counted":3,"over_cap":1,`
+        + `"latest":"2027-01-05"},"points":24},`
+        + `{"reason":{"type":"fit_ceiling"},"points":-39}],`
+        + `"decline":{"drops_on":"2027-03-03","drops_to":"cold","cold_on":"2027-03-03"}}}`
+        + "\n"
+
+    every_lead = run_command("rank demo --on 2027-01-06 --json").stdout
+    expect json.parse(every_lead).root().items().count() == 6 and every_lead.contains(one.trim())
+    expect every_lead.contains(`{"type":"roles","names":["operations","finance","engineering"]}`)
+  })
+}

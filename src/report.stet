@@ -88,7 +88,7 @@ fn details(reason: Reason) -> Text {
       capped = if repeats.over_cap > 0 { ", {repeats.over_cap} over the cap" } else { "" }
       "{repeats.counted} counted{capped}, last on {repeats.latest}"
     }
-    :roles(names) => names.join(", ")
+    :roles(roles) => roles.names.join(", ")
     :fit_ceiling => "a score is never above the fit"
   }
 }
@@ -100,7 +100,7 @@ fn signed(points: Int) -> Text {
 fn title(reason: Reason) -> Text {
   match reason {
     :action(repeats) => repeats.name
-    :roles(names) => "{names.size} roles"
+    :roles(roles) => "{roles.names.size} roles"
     :fit_ceiling => "fit ceiling"
   }
 }

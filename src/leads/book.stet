@@ -1,5 +1,6 @@
 // The library's front door. A Book takes companies, then their contacts, then what those contacts
 // did, and ranks the companies on any day.
+import json { Json }
 import time { Date }
 import unicode { name_key }
 import ./assessment { Assessment }
@@ -19,7 +20,7 @@ pub type Book {
 type Company { name: Text, fit: Fit, events: List<Event> = [] }
 type Contact { company_key: Text, role: Text? }
 
-pub data Lead { company: Text, fit: Fit, assessment: Assessment }
+pub data Lead is Json { company: Text, fit: Fit, assessment: Assessment }
 
 // A call that's refused leaves the book as it was.
 pub type Refusal =

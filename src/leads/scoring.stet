@@ -1,12 +1,17 @@
 // A company's score on one day, and the contributions that make it up.
+import json { Json }
 import time { DayNumber }
 import ./fade
 import ./interest { Signal, exact_interest, exact_worth }
 
 pub type Reason =
   | action(Repeats)
-  | roles(List<Text>)  // the roles that are still interested, from the most recent
-  | fit_ceiling        // takes away the interest that's above the company's fit
+  | roles(Roles)  // the roles that are still interested, from the most recent
+  | fit_ceiling   // takes away the interest that's above the company's fit
+
+pub Reason is Json { tag = :member("type") }
+
+pub data Roles { names: List<Text> }
 
 // How often an action was taken, leaving out the times that have faded to nothing.
 pub data Repeats { name: Text, counted: Size, over_cap: Size, latest: time.Date }
@@ -59,6 +64,6 @@ fn reason_for(signal: Signal, day: DayNumber) -> Reason {
       :action(Repeats { name, counted, over_cap: unfaded - counted, latest })
     }
     // The first role has no day in the signal, since it earns nothing.
-    :roles(names) => :roles(names[..unfaded + 1])
+    :roles(names) => :roles(Roles { names: names[..unfaded + 1] })
   }
 }

@@ -18,7 +18,7 @@ test "contributions come strongest first, and leave out what has faded" {
   expect contributions(signals(pricing + others), 100, 40) == [
     Contribution { reason: repeats("demo request", 1, 1, 37), points: 40 },
     Contribution { reason: repeats("pricing page", 3, 1, 40), points: 24 },
-    Contribution { reason: :roles(["finance", "design"]), points: 10 },
+    Contribution { reason: :roles(Roles { names: ["finance", "design"] }), points: 10 },
   ]
 }
 
