@@ -1,0 +1,69 @@
+#!/usr/bin/env python3
+# Ranks 50,000 companies with a million activities, a fifth of them at one company, and checks the
+# promises on what the built program prints. It runs in an empty folder.
+import datetime
+import json
+import os
+import random
+import subprocess
+
+COMPANIES = 50_000
+ACTIVITIES = 1_000_000
+ROLES = ["finance", "design", "legal", "sales", ""]
+TODAY = datetime.date(2027, 1, 6)
+
+random.seed(1)
+actions = {
+    f"action {n}": {"points": 1 + n % 13, "fade": "weekly", "max_count": n % 5 or None}
+    for n in range(30)
+}
+playbook = {
+    "bands": [{"name": f"band {n}", "min_score": 15 * n} for n in range(5)],
+    "profile": {"base": 20, "criteria": [{"attribute": "staff", "at_least": 50, "points": 80}]},
+    "fades": {"weekly": [{"under_days": 7 * n + 7, "percent": 100 - 4 * n} for n in range(25)]},
+    "actions": actions,
+    "extra_roles": {"points": 5, "fade": "weekly"},
+}
+os.mkdir("team")
+with open("team/playbook.json", "w") as out:
+    json.dump(playbook, out)
+with open("team/companies.csv", "w") as out:
+    out.write("company,staff\n")
+    out.writelines(f"Company {n},{n % 200 + 1}\n" for n in range(COMPANIES))
+with open("team/contacts.csv", "w") as out:
+    out.write("email,company,role\n")
+    for n in range(COMPANIES):
+        out.writelines(f"p{p}@c{n}.example,Company {n},{role}\n" for p, role in enumerate(ROLES))
+with open("team/activity.csv", "w") as out:
+    out.write("date,email,action\n")
+    dates, names = [str(TODAY - datetime.timedelta(age)) for age in range(365)], list(actions)
+    for n in range(ACTIVITIES):
+        company = 99 if n % 5 == 0 else random.randrange(COMPANIES)
+        email = f"p{random.randrange(len(ROLES))}@c{company}.example"
+        out.write(f"{random.choice(dates)},{email},{random.choice(names)}\n")
+
+
+def rank(day):
+    command = [os.environ["PROGRAM"], "rank", "team", "--json", "--on", day]
+    leads = json.loads(subprocess.run(command, check=True, stdout=subprocess.PIPE).stdout)
+    assert len(leads) == COMPANIES
+    for lead in leads:
+        standing = lead["assessment"]
+        assert standing["score"] <= lead["fit"]["points"], lead
+        assert standing["score"] == sum(part["points"] for part in standing["contributions"]), lead
+    return {lead["company"]: lead["assessment"] for lead in leads}
+
+
+later = str(TODAY + datetime.timedelta(20))
+before, after = rank(str(TODAY)), rank(later)
+drops_on_the_day = 0
+for company, standing in before.items():
+    band = after[company]["band"]
+    decline = standing.get("decline")
+    if decline is None:
+        assert standing["band"] == band == "band 0", company
+        continue
+    assert (band == standing["band"]) == (later < decline["drops_on"]), company
+    assert (band == "band 0") == (later >= decline["cold_on"]), company
+    drops_on_the_day += decline["drops_on"] == later
+assert drops_on_the_day > 0
