@@ -6,8 +6,7 @@ import printf
 import system
 import time
 import zone
-import ./leads/book { Book }
-import ./leads/playbook { Playbook }
+import ./leads/leads { Book, Playbook }
 import ./leads/sheets
 import ./report
 

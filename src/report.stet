@@ -1,10 +1,7 @@
 // How the command shows leads.
 import printf
 import unicode
-import ./leads/assessment { Assessment }
-import ./leads/book { Lead }
-import ./leads/profile { Fit }
-import ./leads/scoring { Reason }
+import ./leads/leads { Assessment, Fit, Lead, Reason }
 
 const reasons_shown = 3
 

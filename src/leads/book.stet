@@ -1,12 +1,13 @@
-// The library's front door. A Book takes companies, then their contacts, then what those contacts
-// did, and ranks the companies on any day.
+// A Book takes companies, then their contacts, then what those contacts did, and ranks the
+// companies on any day.
 import json { Json }
 import time { Date }
 import unicode { name_key }
 import ./assessment { Assessment }
+import ./forecast { BeyondCalendar }
 import ./interest { Event }
 import ./playbook { Playbook }
-import ./profile { Fit }
+import ./profile { BadAttribute, Fit }
 
 // The maps are keyed by `name_key`, so that case and outer spaces never split a company, a person
 // or a role in two.
@@ -54,7 +55,8 @@ pub fn Book.new(take playbook: Playbook) -> Book { Book { playbook } }
 
 // `attributes` has a name and a value for each attribute that the profile asks about. An address
 // at exactly one of the `domains` belongs to this company, unless its contact names another.
-pub fn Book.add_company(edit self, name: Str, attributes: [(Text, Text)], domains: [Text] = []) {
+pub fn Book.add_company(edit self, name: Str, attributes: [(Text, Text)], domains: [Text] = [])
+    fails Refusal | BadAttribute {
   claim if fails { identical(self, old self) }
 
   key = name_key(name)
@@ -78,7 +80,7 @@ fn is_bare_domain(text: Str) -> Bool {
 
 // If the company is blank, it's found by the address's domain. A blank role is unknown, and earns
 // no bonus. Adding the very same contact again does nothing.
-pub fn Book.add_contact(edit self, email: Str, company: Str, role: Str = "") {
+pub fn Book.add_contact(edit self, email: Str, company: Str, role: Str = "") fails Refusal {
   claim if fails { identical(self, old self) }
 
   key = name_key(email)
@@ -103,7 +105,7 @@ fn Book.company_key_by_domain(self, email: Str) -> Text {
 
 // Credits an action to the contact's company. Someone who isn't a contact yet is matched by their
 // domain, with no role, so add the contacts first. Activity may be recorded in any order.
-pub fn Book.record(edit self, date: Date, email: Str, action_name: Str) {
+pub fn Book.record(edit self, date: Date, email: Str, action_name: Str) fails Refusal {
   claim if fails { identical(self, old self) }
 
   action = @playbook.find_action(action_name) else fail Refusal.unknown_action(action_name)
@@ -113,7 +115,7 @@ pub fn Book.record(edit self, date: Date, email: Str, action_name: Str) {
   company.events.push(Event { day: date.day_number(), action, role: contact.role })
 }
 
-pub fn Book.lead(self, company: Str, today: Date) -> Lead {
+pub fn Book.lead(self, company: Str, today: Date) -> Lead fails Refusal | BeyondCalendar {
   claim if succeeds { is_sound(result) }
 
   found = @companies.get(name_key(company)) else fail Refusal.unknown_company(company)
@@ -122,7 +124,7 @@ pub fn Book.lead(self, company: Str, today: Date) -> Lead {
 
 // Returns every company, in the order to call them: by score, then by fit, then by the interest
 // that a ceiling hides, and then by name.
-pub fn Book.rank(self, today: Date) -> List<Lead> {
+pub fn Book.rank(self, today: Date) -> List<Lead> fails BeyondCalendar {
   claim if succeeds { result.size == @companies.size }
   claim if succeeds {
     every lead in result { is_sound(lead) }

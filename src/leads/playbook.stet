@@ -49,7 +49,7 @@ data PlaybookFile is Json {
 data RewardEntry is Json { points: Points, fade: Text, max_count: Cap? = none }
 
 // Unknown fields are refused, so that a misspelled cap can't go unnoticed.
-pub fn Playbook.from_json(source: [u8]) -> Playbook {
+pub fn Playbook.from_json(source: [u8]) -> Playbook fails json.Error | BadPlaybook {
   file = json.decode_strict<PlaybookFile>(source)
   var actions = List<Action>(), keys = Set<Text>()
   for name, entry in file.actions {

@@ -39,7 +39,7 @@ BadAttribute is Shown {
 // `attributes` has a company's names and values, as in ("industry", "Software"). A blank value is
 // unknown, and meets no criterion. One that's left out is refused, since a misspelled name would
 // otherwise lower every company's ceiling unnoticed.
-pub fn Profile.fit(self, attributes: [(Text, Text)]) -> Fit {
+pub fn Profile.fit(self, attributes: [(Text, Text)]) -> Fit fails BadAttribute {
   claim if succeeds {
     result.points == max(0, @base + result.matches.sum(met => met.points))
   }

@@ -1,9 +1,12 @@
 // Fills a Book from CSV text, as a CRM or a spreadsheet exports it. Columns are found by name, in
 // any order and any case, and others are ignored. If a row is refused, those above it stay added.
+
+pub module
+
 import csv
 import time
 import unicode
-import ./book { Book, Refusal }
+import ./leads { Book, Refusal }
 
 // A row that couldn't be used. The header is line 1.
 pub data BadRow { line: Int, message: Text }
@@ -17,7 +20,7 @@ pub type Unmatched = refuse | skip
 
 // Needs the column `company`, and one for each attribute in the profile. If there's a column
 // `domains`, it lists them with spaces between.
-pub fn add_companies(edit book: Book, text: Str) {
+pub fn add_companies(edit book: Book, text: Str) fails BadRow | csv.ParseError {
   var rows = reader(text, ["company"])
   while rows.next() {
     attributes = List.filled_by(rows.names.size, at => (rows.names[at], rows.row[at]))
@@ -29,7 +32,8 @@ pub fn add_companies(edit book: Book, text: Str) {
 }
 
 // Needs the columns `email`, `company` and `role`. Returns the rows that were skipped.
-pub fn add_contacts(edit book: Book, text: Str, unmatched: Unmatched = :refuse) -> List<BadRow> {
+pub fn add_contacts(edit book: Book, text: Str, unmatched: Unmatched = :refuse) -> List<BadRow>
+    fails BadRow | csv.ParseError {
   var rows = reader(text, ["email", "company", "role"]), skipped = List<BadRow>()
   while rows.next() {
     book.add_contact(cell(rows, "email"), cell(rows, "company"), cell(rows, "role")) catch refusal {
@@ -41,7 +45,8 @@ pub fn add_contacts(edit book: Book, text: Str, unmatched: Unmatched = :refuse) 
 }
 
 // Needs the columns `date`, `email` and `action`. Returns the rows that were skipped.
-pub fn add_activity(edit book: Book, text: Str, unmatched: Unmatched = :refuse) -> List<BadRow> {
+pub fn add_activity(edit book: Book, text: Str, unmatched: Unmatched = :refuse) -> List<BadRow>
+    fails BadRow | csv.ParseError {
   var rows = reader(text, ["date", "email", "action"]), skipped = List<BadRow>()
   while rows.next() {
     written = cell(rows, "date")

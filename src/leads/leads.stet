@@ -1,0 +1,50 @@
+// Bands sales prospects by company fit and fading interest.
+//
+// Make a Book from a Playbook. Add the companies, then their contacts, then what they did, by hand
+// or with leads/sheets. `book.rank(today)` then returns a Lead for each company.
+
+pub module
+
+import ./assessment
+import ./bands
+import ./book
+import ./fade
+import ./forecast
+import ./playbook
+import ./profile
+import ./scoring
+
+pub type Book = book.Book
+
+// What a team decides.
+pub type Playbook = playbook.Playbook
+pub type Action = playbook.Action
+pub type Reward = playbook.Reward
+pub type Cap = playbook.Cap
+pub type Fade = fade.Fade
+pub type Step = fade.Step
+pub type Days = fade.Days
+pub type Percent = fade.Percent
+pub type Bands = bands.Bands
+pub type Band = bands.Band
+pub type Points = bands.Points
+pub type Profile = profile.Profile
+pub type Criterion = profile.Criterion
+pub type SignedPoints = profile.SignedPoints
+
+// What it gets back.
+pub type Lead = book.Lead
+pub type Fit = profile.Fit
+pub type Match = profile.Match
+pub type Assessment = assessment.Assessment
+pub type Decline = assessment.Decline
+pub type Contribution = scoring.Contribution
+pub type Reason = scoring.Reason
+pub type Repeats = scoring.Repeats
+pub type Roles = scoring.Roles
+
+// How a call can fail.
+pub type BadPlaybook = playbook.BadPlaybook
+pub type BadAttribute = profile.BadAttribute
+pub type Refusal = book.Refusal
+pub type BeyondCalendar = forecast.BeyondCalendar
