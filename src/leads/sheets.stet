@@ -22,7 +22,7 @@ pub type Unmatched = refuse | skip
 // `domains`, it lists them with spaces between.
 pub fn add_companies(edit book: Book, text: Str) fails BadRow | csv.ParseError {
   var rows = reader(text, ["company"])
-  while rows.next() {
+  while next_row(edit rows) {
     attributes = List.filled_by(rows.names.size, at => (rows.names[at], rows.row[at]))
     domains = (rows.get("domains") else "").words().map(domain => copy domain)
     book.add_company(cell(rows, "company"), attributes, domains) catch e {
@@ -35,7 +35,7 @@ pub fn add_companies(edit book: Book, text: Str) fails BadRow | csv.ParseError {
 pub fn add_contacts(edit book: Book, text: Str, unmatched: Unmatched = :refuse) -> List<BadRow>
     fails BadRow | csv.ParseError {
   var rows = reader(text, ["email", "company", "role"]), skipped = List<BadRow>()
-  while rows.next() {
+  while next_row(edit rows) {
     book.add_contact(cell(rows, "email"), cell(rows, "company"), cell(rows, "role")) catch refusal {
       skipped.push(skip_or_fail(refusal, rows.line, unmatched))
     }
@@ -48,7 +48,7 @@ pub fn add_contacts(edit book: Book, text: Str, unmatched: Unmatched = :refuse) 
 pub fn add_activity(edit book: Book, text: Str, unmatched: Unmatched = :refuse) -> List<BadRow>
     fails BadRow | csv.ParseError {
   var rows = reader(text, ["date", "email", "action"]), skipped = List<BadRow>()
-  while rows.next() {
+  while next_row(edit rows) {
     written = cell(rows, "date")
     date = time.Date.parse(written.trim())
       else fail BadRow { line: rows.line, message: "\"{written}\" isn't a date like 2027-01-31" }
@@ -70,6 +70,15 @@ fn reader(text: Str, needed_columns: [Str]) -> csv.Reader {
   }
 
   rows
+}
+
+// Passes over rows of empty cells, which a spreadsheet writes for rows that were cleared.
+fn next_row(edit rows: csv.Reader) -> Bool {
+  while rows.next() {
+    if not rows.row.all(text => text.is_blank()) { return true }
+  }
+
+  false
 }
 
 fn cell(rows: csv.Reader, column: Str) -> Str {

@@ -30,6 +30,15 @@ test "a spreadsheet's export is read as it comes" {
   expect top_score(book) == 15 + 15 + 10
 }
 
+test "a row that was cleared is passed over" {
+  var book = acme_book()
+  add_companies(edit book, "company,industry\n,\n")
+  expect add_contacts(edit book, "email,company,role\n, ,\n").is_empty()
+  expect add_activity(edit book, "date,email,action\n,,\n2027-01-06,a@acme.example,webinar")
+    .is_empty()
+  expect top_score(book) == 15
+}
+
 test "unmatched rows are skipped only on request, and are returned" {
   activity = "date,email,action\n2027-01-06,x@y,webinar\n2027-01-06,ann@acme.example,webinar\n"
   unmatched = BadRow { line: 2, message: `"x@y" belongs to no company` }
