@@ -20,9 +20,11 @@ pub type Fade = List<Step>
 
 // Returns the share of its points that activity keeps when it's `age` days old.
 pub fn percent_left(fade: Fade, age: Int) -> Percent {
+  claim result == (fade.first_where(step => age < step.under_days)?.percent else 0)
   claim if age >= fade[fade.size - 1].under_days { result == 0 }
 
-  step = fade.first_where(step => age < step.under_days) else return 0
+  // A table may have a step for each day, so this bisects it.
+  step = fade.get(fade.partition_point(step => step.under_days <= age)) else return 0
   step.percent
 }
 
