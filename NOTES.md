@@ -20,3 +20,26 @@
 5. Repeating an action earns no more than its cap allows.
 6. Colleagues' activity counts toward their own company and no other, and none of it is left out
    without my being told.
+
+## Other rules that a user would notice
+- Equal scores are ranked by fit, then by the interest that the ceiling hides, and then by name.
+- Companies, addresses, roles, actions, columns and a profile's words match whatever their case and
+  outer spaces. Nothing looser matches: "Acme Inc" isn't "Acme", "CFO" isn't "Finance", and
+  eu.acme.example isn't acme.example.
+- A contact's own company comes before their domain, and a domain belongs to one company.
+- In the library, activity is credited when it's recorded, so a contact who's added later doesn't
+  change it.
+- A contact who names an unlisted company, one address with two companies or roles, a company that's
+  listed twice and an unknown action are always refused, even with `--skip-unmatched`. To ignore an
+  action, give it 0 points.
+- A blank role, and an action with 0 points, earn no bonus for roles.
+- The most recently active role is the one that earns no bonus. The bonus has its own fade table, so
+  a slow one can outlast the activity that earned it.
+- Two identical rows of activity are two occurrences. A row of empty cells is passed over.
+- Activity dated after the day being scored is in neither the score nor the forecast, and the
+  command says how much of it there is in the whole folder.
+- A blank attribute meets no criterion. A missing column, or text where the profile needs a whole
+  number, is refused.
+- A contribution of 0 isn't listed, and nor is a repeat that has faded to nothing.
+- A cold company has no drop date. If a company wouldn't go cold by 9999-12-31, the call is refused.
+- Points and thresholds in a playbook are at most 1,000,000, so that no sum can overflow.
