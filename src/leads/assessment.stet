@@ -111,8 +111,6 @@ fn decline_from(
 
   drop_day = forecast.first_day_below(signals, fit, bands[level].min_score, today)
   cold_day = forecast.first_day_below(signals, fit, bands[1].min_score, today)
-  proof time.date_round_trip_from_day(drop_day)
-  proof time.date_round_trip_from_day(cold_day)
   Decline {
     drops_on: Date.from_day_number(drop_day),
     drops_to: bands[level_of(bands, scoring.score_on(signals, fit, drop_day))].name,

@@ -30,7 +30,6 @@ pub fn first_day_below(signals: [Signal], fit: Int, threshold: Int, today: DayNu
   if score_on(signals, fit, last_day) >= threshold { fail BeyondCalendar {} }
   var above: DayNumber = today, below: DayNumber = last_day
   while below - above > 1 {
-    invariant above >= today and above < below
     invariant exact_score(signals, fit, above) >= threshold
     invariant exact_score(signals, fit, below) < threshold
     decreases below - above

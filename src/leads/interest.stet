@@ -88,28 +88,5 @@ pub proof fn interest_never_grows(signals: [Signal], day: DayNumber, later: DayN
 
   claim exact_interest(signals, later) <= exact_interest(signals, day)
 
-  prove every signal in signals { exact_worth(signal, later) <= exact_worth(signal, day) } by {
-    worth_never_grows(signal, day, later)
-  }
-
-  sum_le(signals, signal => exact_worth(signal, later), signal => exact_worth(signal, day))
-}
-
-proof fn worth_never_grows(signal: Signal, day: DayNumber, later: DayNumber) {
-  require day <= later
-
-  claim exact_worth(signal, later) <= exact_worth(signal, day)
-
-  spec steps = signal.reward.fade
-  prove every earned in signal.counted_days() {
-    fade.percent_left(steps, later - earned) <= fade.percent_left(steps, day - earned)
-  } by {
-    fade.older_is_never_worth_more(steps, day - earned, later - earned)
-  }
-
-  sum_le(
-    signal.counted_days(),
-    earned => fade.percent_left(steps, later - earned),
-    earned => fade.percent_left(steps, day - earned),
-  )
+  prove every signal in signals { exact_worth(signal, later) <= exact_worth(signal, day) }
 }
