@@ -32,6 +32,8 @@
 - A contact who names an unlisted company, one address with two companies or roles, a company that's
   listed twice and an unknown action are always refused, even with `--skip-unmatched`. To ignore an
   action, give it 0 points.
+- A playbook can't have two actions whose names match. `from_json` refuses one. In code it panics, as
+  bad bands or fades do, and `Actions.of` returns none instead.
 - A blank role, and an action with 0 points, earn no bonus for roles.
 - The most recently active role is the one that earns no bonus. The bonus has its own fade table, so
   a slow one can outlast the activity that earned it.

@@ -18,6 +18,7 @@ pub type Book = book.Book
 
 // What a team decides.
 pub type Playbook = playbook.Playbook
+pub type Actions = playbook.Actions
 pub type Action = playbook.Action
 pub type Reward = playbook.Reward
 pub type Cap = playbook.Cap

@@ -12,15 +12,29 @@ pub data Reward { points: Points, fade: Fade, max_count: Cap? = none }
 
 pub data Action { name: Text, reward: Reward }
 
+// Actions are matched whatever their case, so "demo" beside "Demo" would give one action two caps.
+pub type Actions = List<Action>
+  where every later in 0..it.size {
+    every earlier in 0..later {
+      unicode.name_key(it[earlier].name) != unicode.name_key(it[later].name)
+    }
+  }, "two actions have the same name"
+
 pub data Playbook {
   bands: Bands,
   profile: Profile,
-  actions: List<Action>,
+  actions: Actions,
   extra_roles: Reward? = none,  // for each job role that shows interest, after the first
 }
 
 // Returns the position of the action with this name, ignoring case and outer spaces.
 pub fn Playbook.find_action(self, name: Str) -> Size? {
+  claim if result is some(found) { found < @actions.size }
+  claim every position, action in @actions {
+    (result == position) == (unicode.name_key(action.name) == unicode.name_key(name))
+  }
+
+  // Most rows spell the name as the playbook does, and that's quicker to find.
   if @actions.find_where(action => action.name == name) is some(exact) { return exact }
   key = unicode.name_key(name)
   @actions.find_where(action => unicode.name_key(action.name) == key)

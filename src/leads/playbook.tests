@@ -38,3 +38,16 @@ test "a mistake in a playbook is refused, with its place" {
   expect refusal(`"one_of": ["US", "CA"],`, "")
     == `"profile.criteria[3]": needs either one_of, or else at_least or at_most`
 }
+
+// With a cap of 1 on each, "demo" and "Demo" once scored 80 between them.
+test "a playbook that's built in code can't have one action twice" {
+  reward = Reward {
+    points: 40,
+    fade: Playbook.from_json(demo).actions[0].reward.fade,
+    max_count: 1,
+  }
+
+  actions = ["demo", "call", each("demo", "Demo", " demo ")].map(name => Action { name, reward })
+  expect Actions.of(actions) is none
+  expect Actions.of(copy actions[..2]) is not none
+}
