@@ -17,6 +17,9 @@ pub type Book {
   contacts: Map<Text, Contact> = Map(),
   company_keys_by_domain: Map<Text, Text> = Map(),
 }
+  // Every contact and every domain belongs to a company that's listed.
+  claim every _, contact in @contacts { @companies.has(contact.company_key) }
+  claim every _, company_key in @company_keys_by_domain { @companies.has(company_key) }
 
 type Company { name: Text, fit: Fit, events: List<Event> = [] }
 type Contact { company_key: Text, role: Text? }
@@ -51,13 +54,50 @@ Refusal is Shown {
   }
 }
 
-pub fn Book.new(take playbook: Playbook) -> Book { Book { playbook } }
+pub fn Book.new(take playbook: Playbook) -> Book {
+  claim result.playbook == playbook and result.companies.is_empty()
+
+  Book { playbook }
+}
 
 // `attributes` has a name and a value for each attribute that the profile asks about. An address
 // at exactly one of the `domains` belongs to this company, unless its contact names another.
 pub fn Book.add_company(edit self, name: Str, attributes: [(Text, Text)], domains: [Text] = [])
     fails Refusal | BadAttribute {
+  // A company is refused only for its name, its domains or its attributes.
+  claim (fails Refusal)
+    == (name_key(name).is_empty() or (old @companies).has(name_key(name)) or any domain in domains {
+      not is_bare_domain(name_key(domain)) or (old @company_keys_by_domain).has(name_key(domain))
+    })
+
   claim if fails { identical(self, old self) }
+
+  // The company is new, and has the fit of its own attributes and no activity.
+  claim if succeeds {
+    not (old @companies).has(name_key(name))
+      and @companies.get(name_key(name)) is some(added)
+      and added.name == unicode.trim(name)
+      and added.fit == @playbook.profile.fit(attributes)
+      and added.events.is_empty()
+  }
+
+  // It gets its own domains, and takes none from another company.
+  claim if succeeds {
+    every key: Text {
+      before = (old @company_keys_by_domain).get(key)
+      if domains.any(domain => name_key(domain) == key) {
+        before is none and @company_keys_by_domain.get(key) == name_key(name)
+      } else {
+        @company_keys_by_domain.get(key) == before
+      }
+    }
+  }
+
+  claim every other: Text {
+    other == name_key(name) or @companies.get(other) == (old @companies).get(other)
+  }
+
+  claim @playbook == old @playbook and identical(@contacts, old @contacts)
 
   key = name_key(name)
   if key.is_empty() { fail Refusal.blank_company }
@@ -69,7 +109,19 @@ pub fn Book.add_company(edit self, name: Str, attributes: [(Text, Text)], domain
   }
 
   fit = @playbook.profile.fit(attributes)
-  for domain in domains { @company_keys_by_domain[name_key(domain)] = key }
+  for at, domain in domains {
+    invariant every other: Text {
+      @company_keys_by_domain.get(other)
+        == if domains[..at].any(done => name_key(done) == other) {
+          key
+        } else {
+          (old @company_keys_by_domain).get(other)
+        }
+    }
+
+    @company_keys_by_domain[name_key(domain)] = key
+  }
+
   @companies[key] = Company { name: unicode.trim(name), fit }
 }
 
@@ -81,7 +133,33 @@ fn is_bare_domain(text: Str) -> Bool {
 // If the company is blank, it's found by the address's domain. A blank role is unknown, and earns
 // no bonus. Adding the very same contact again does nothing.
 pub fn Book.add_contact(edit self, email: Str, company: Str, role: Str = "") fails Refusal {
+  spec owner = if name_key(company).is_empty() {
+    (old self).domain_owner(email)
+  } else {
+    name_key(company)
+  }
+
+  // Someone new is accepted if their company is listed.
+  claim if not name_key(email).is_empty() and not (old @contacts).has(name_key(email)) {
+    succeeds == (owner is some(key) and @companies.has(key))
+  }
+
   claim if fails { identical(self, old self) }
+
+  // The contact has the company and the role that were given.
+  claim if succeeds {
+    @contacts.get(name_key(email)) is some(added)
+      and added.role == (if name_key(role).is_empty() { none } else { name_key(role) })
+      and owner == added.company_key
+  }
+
+  // Nobody is moved to another company or role, and nobody else is added.
+  claim every key: Text {
+    before = (old @contacts).get(key)
+    @contacts.get(key) == before or (key == name_key(email) and before is none)
+  }
+
+  claim identical(self, Book { ..old self, contacts: @contacts })
 
   key = name_key(email)
   if key.is_empty() { fail Refusal.blank_email }
@@ -98,6 +176,8 @@ pub fn Book.add_contact(edit self, email: Str, company: Str, role: Str = "") fai
 }
 
 fn Book.company_key_by_domain(self, email: Str) -> Text {
+  claim if succeeds { @domain_owner(email) == result } else { @domain_owner(email) is none }
+
   address = name_key(email)
   (_, some(domain)) = address.cut_last('@') else fail Refusal.unmatched(email)
   @company_keys_by_domain.get(domain) else fail Refusal.unmatched(email)
@@ -106,13 +186,55 @@ fn Book.company_key_by_domain(self, email: Str) -> Text {
 // Credits an action to the contact's company. Someone who isn't a contact yet is matched by their
 // domain, with no role, so add the contacts first. Activity may be recorded in any order.
 pub fn Book.record(edit self, date: Date, email: Str, action_name: Str) fails Refusal {
+  spec action_at = (old @playbook).find_action(action_name)
+  spec owner = (old self).owner(email)
+
+  // Activity is refused only for an unknown action or an address that belongs to no company.
+  claim succeeds == (action_at is not none and owner is not none)
+  claim (fails :unmatched(_)) == (action_at is not none and owner is none)
   claim if fails { identical(self, old self) }
+
+  // Otherwise its own company gains that one event.
+  claim if succeeds and owner is some(key) and action_at is some(action) {
+    (old @companies).get(key) is some(before)
+      and @companies.get(key) is some(after)
+      and after.name == before.name
+      and after.fit == before.fit
+      and after.events
+        == before.events + [Event { day: date.day_number(), action, role: @role_of(email) }]
+  }
+
+  // Nothing else changes.
+  claim every other: Text {
+    owner == other or @companies.get(other) == (old @companies).get(other)
+  }
+
+  claim identical(self, Book { ..old self, companies: @companies })
 
   action = @playbook.find_action(action_name) else fail Refusal.unknown_action(action_name)
   contact = @contacts.get(name_key(email))
     else Contact { company_key: @company_key_by_domain(email), role: none }
   edit company = @companies.get(contact.company_key) else panic("a contact's company is listed")
   company.events.push(Event { day: date.day_number(), action, role: contact.role })
+}
+
+// The key of the company that an address belongs to. A contact's own comes before their domain's.
+spec fn Book.owner(self, email: Str) -> Text? {
+  if @contacts.get(name_key(email)) is some(contact) {
+    contact.company_key
+  } else {
+    @domain_owner(email)
+  }
+}
+
+// The key of the company that has the domain after the address's last @.
+spec fn Book.domain_owner(self, email: Str) -> Text? {
+  address = name_key(email)
+  if address.cut_last('@').1 is some(domain) { @company_keys_by_domain.get(domain) } else { none }
+}
+
+spec fn Book.role_of(self, email: Str) -> Text? {
+  if @contacts.get(name_key(email)) is some(contact) { contact.role } else { none }
 }
 
 pub fn Book.lead(self, company: Str, today: Date) -> Lead fails Refusal | BeyondCalendar {
