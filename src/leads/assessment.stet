@@ -143,7 +143,7 @@ pub proof fn the_forecast_comes_true(
   interest.interest_never_grows(signals_known_on(playbook, events, first_day), first_day, later_day)
 }
 
-spec fn came_true(before: Assessment, after: Assessment, later: Date, cold: Text) -> Bool {
+pub spec fn came_true(before: Assessment, after: Assessment, later: Date, cold: Text) -> Bool {
   decline = before.decline else return before.band == cold and after.band == cold
   (after.band == before.band) == (later.day_number() < decline.drops_on.day_number())
     and (later != decline.drops_on or after.band == decline.drops_to)

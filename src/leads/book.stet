@@ -17,6 +17,8 @@ pub type Book {
   contacts: Map<Text, Contact> = Map(),
   company_keys_by_domain: Map<Text, Text> = Map(),
 }
+  // A company is kept under its own name, so no two have names that match.
+  claim every key, company in @companies { name_key(company.name) == key }
   // Every contact and every domain belongs to a company that's listed.
   claim every _, contact in @contacts { @companies.has(contact.company_key) }
   claim every _, company_key in @company_keys_by_domain { @companies.has(company_key) }
@@ -238,7 +240,11 @@ spec fn Book.role_of(self, email: Str) -> Text? {
 }
 
 pub fn Book.lead(self, company: Str, today: Date) -> Lead fails Refusal | BeyondCalendar {
+  claim (fails Refusal) == not @companies.has(name_key(company))
   claim if succeeds { is_sound(result) }
+  claim if succeeds {
+    name_key(result.company) == name_key(company) and @is_lead_on(today, result)
+  }
 
   found = @companies.get(name_key(company)) else fail Refusal.unknown_company(company)
   found.lead(@playbook, today)
@@ -249,7 +255,32 @@ pub fn Book.lead(self, company: Str, today: Date) -> Lead fails Refusal | Beyond
 pub fn Book.rank(self, today: Date) -> List<Lead> fails BeyondCalendar {
   claim if succeeds { result.size == @companies.size }
   claim if succeeds {
-    every lead in result { is_sound(lead) }
+    every lead in result { is_sound(lead) and @is_lead_on(today, lead) }
+  }
+
+  // It fails only if some company can't be assessed.
+  claim if fails {
+    any _, company in @companies {
+      assessment.assess(
+        @playbook, company.fit.points, company.events, today,
+      ) fails BeyondCalendar {}
+    }
+  }
+
+  // Each company is listed once.
+  claim if succeeds {
+    is_permutation(
+      result.map(lead => lead.company),
+      @companies.values().map(company => company.name),
+    )
+  }
+
+  claim if succeeds { result.all_distinct(lead => name_key(lead.company)) }
+
+  claim if succeeds {
+    every later in 0..result.size {
+      every earlier in 0..later { not comes_before(result[later], result[earlier]) }
+    }
   }
 
   var leads = List<Lead>()
@@ -262,6 +293,9 @@ pub fn Book.rank(self, today: Date) -> List<Lead> fails BeyondCalendar {
 
 // Returns how many activities are dated after `today`, and so are left out of that day's leads.
 pub fn Book.count_after(self, today: Date) -> Int {
+  claim result == @companies.values()
+    .sum(company => company.events.count(event => event.day > today.day_number()))
+
   day = today.day_number()
   var count = 0
   for _, company in @companies { count += company.events.count(event => event.day > day) }
@@ -274,8 +308,65 @@ pub spec fn is_sound(lead: Lead) -> Bool {
     and lead.assessment.contributions.sum(part => part.points) == lead.assessment.score
 }
 
+// This is the forecast as a caller meets it. `before` and `after` are one company's leads from
+// `lead` or `rank`, and none of its activity is dated between their days.
+pub proof fn a_leads_forecast_comes_true(
+  book: Book,
+  before: Lead,
+  today: Date,
+  after: Lead,
+  later: Date,
+) {
+  require book.is_lead_on(today, before), book.is_lead_on(later, after)
+  require before.company == after.company, today.day_number() <= later.day_number()
+  require book.companies.get(name_key(before.company)) is some(company)
+    and every event in company.events {
+      event.day <= today.day_number() or event.day > later.day_number()
+    }
+
+  claim after.assessment.score <= before.assessment.score
+  claim assessment.came_true(
+    before.assessment,
+    after.assessment,
+    later,
+    book.playbook.bands[0].name,
+  )
+
+  if book.companies.get(name_key(before.company)) is some(company) {
+    assessment.the_forecast_comes_true(
+      book.playbook, company.fit.points, company.events, today, later,
+    )
+  }
+}
+
+// Says that a lead is the assessment, on `today`, of the fit and the activity of the company that
+// it names. So all that's proved of `assess` holds for it.
+spec fn Book.is_lead_on(self, today: Date, lead: Lead) -> Bool {
+  @companies.get(name_key(lead.company)) is some(company)
+    and company.has_lead(@playbook, today, lead)
+}
+
+spec fn Company.has_lead(self, playbook: Playbook, today: Date, lead: Lead) -> Bool {
+  lead.company == @name
+    and lead.fit == @fit
+    and assessment.assess(playbook, @fit.points, @events, today) returns _
+    and if assessment.assess(playbook, @fit.points, @events, today) returns standing {
+      lead.assessment == standing
+    }
+}
+
+spec fn comes_before(a: Lead, b: Lead) -> Bool {
+  if a.assessment.score != b.assessment.score { return a.assessment.score > b.assessment.score }
+  if a.fit.points != b.fit.points { return a.fit.points > b.fit.points }
+  if a.assessment.interest != b.assessment.interest {
+    return a.assessment.interest > b.assessment.interest
+  }
+
+  a.company < b.company
+}
+
 fn Company.lead(self, playbook: Playbook, today: Date) -> Lead {
-  claim if succeeds { is_sound(result) }
+  claim if succeeds { is_sound(result) and @has_lead(playbook, today, result) }
 
   Lead {
     company: @name,
