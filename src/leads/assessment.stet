@@ -35,8 +35,25 @@ pub fn assess(playbook: Playbook, fit: Int, events: [Event], today: Date) -> Ass
     result.band == playbook.bands[level_of(playbook.bands, result.score)].name
   }
 
+  // However often an action is repeated, it's listed once and earns no more than its cap allows.
+  // It's listed by its name in the playbook, where `Actions` rules out a second spelling.
+  claim if succeeds { scoring.has_no_repeats(result.contributions) }
+  claim if succeeds {
+    every part in result.contributions { is_within_cap(part, playbook) }
+  }
+
   day = today.day_number()
   assess_signals(playbook.bands, signals_known_on(playbook, events, day), fit, day)
+}
+
+spec fn is_within_cap(part: Contribution, playbook: Playbook) -> Bool {
+  match part.reason {
+    :action(repeats) => any action in playbook.actions {
+      action.name == repeats.name and action.reward.allows(part.points)
+    }
+    :roles(_) => playbook.extra_roles is some(reward) and reward.allows(part.points)
+    :fit_ceiling => part.points < 0
+  }
 }
 
 // Activity that's dated after `day` hasn't happened yet, so it's in neither the score nor the
@@ -54,6 +71,10 @@ fn assess_signals(bands: Bands, signals: [Signal], fit: Int, today: DayNumber) -
       and result.contributions.sum(part => part.points) == result.score
       and result.band == bands[level_of(bands, result.score)].name
       and (result.decline is none) == (result.score < bands[1].min_score)
+  }
+
+  claim if succeeds {
+    result.contributions == scoring.contributions(signals, fit, today)
   }
 
   claim if succeeds and result.decline is some(decline) {

@@ -15,9 +15,21 @@ pub data Signal { source: Source, reward: Reward, days: List<DayNumber> }
 
 // Returns a signal for each action that was taken, in the playbook's order, and one for the roles.
 pub fn signals_of(playbook: Playbook, events: [Event]) -> List<Signal> {
+  // A signal has the reward that the playbook gives its source.
+  claim every signal in result { is_by_playbook(signal, playbook) }
+
+  // No action has two signals, which would each get a cap of their own, and nor do the roles.
+  claim result.all_distinct(signal => signal.source.key())
+
   newest_first = events.sorted_by(event => -event.day)
   var signals = List<Signal>()
   for position, action in playbook.actions {
+    invariant every signal in signals { is_by_playbook(signal, playbook) }
+    invariant signals.all_distinct(signal => signal.source.key())
+    invariant every signal in signals {
+      any done in 0..position { signal.source.key() == playbook.actions[done].name }
+    }
+
     days = newest_first.filter(event => event.action == position).map(event => event.day)
     if days.is_empty() { continue }
     signals.push(Signal { source: :action(action.name), reward: action.reward, days })
@@ -27,9 +39,27 @@ pub fn signals_of(playbook: Playbook, events: [Event]) -> List<Signal> {
   signals
 }
 
+// What tells one source from another: an action's name, or none for the roles.
+pub spec fn Source.key(self) -> Text? {
+  if self is :action(name) { name } else { none }
+}
+
+pub spec fn is_by_playbook(signal: Signal, playbook: Playbook) -> Bool {
+  match signal.source {
+    :action(name) => any action in playbook.actions {
+      action.name == name and action.reward == signal.reward
+    }
+    :roles(_) => playbook.extra_roles == signal.reward
+  }
+}
+
 // Each role but the most recently active earns the reward once, dated by its own latest activity.
 // So the bonus fades as soon as only one role is still engaged.
 fn role_signal(playbook: Playbook, newest_first: [Event]) -> Signal? {
+  claim if result is some(signal) {
+    signal.source is :roles(_) and playbook.extra_roles == signal.reward
+  }
+
   reward = try playbook.extra_roles
   var latest = Map<Text, DayNumber>()
   for event in newest_first {

@@ -10,6 +10,11 @@ pub type Cap = Int where it >= 1
 // What each occurrence of something earns. With a cap, only that many of the newest count.
 pub data Reward { points: Points, fade: Fade, max_count: Cap? = none }
 
+// Says that the cap allows this many points in all.
+pub spec fn Reward.allows(self, total: Int) -> Bool {
+  if @max_count is some(cap) { total <= cap * @points } else { true }
+}
+
 pub data Action { name: Text, reward: Reward }
 
 // Actions are matched whatever their case, so "demo" beside "Demo" would give one action two caps.

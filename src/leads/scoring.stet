@@ -2,7 +2,7 @@
 import json { Json }
 import time { DayNumber }
 import ./fade
-import ./interest { Signal, exact_interest, exact_worth }
+import ./interest { Signal, Source, exact_interest, exact_worth }
 
 pub type Reason =
   | action(Repeats)
@@ -37,8 +37,25 @@ pub fn contributions(signals: [Signal], fit: Int, day: DayNumber) -> List<Contri
     every earlier in 0..later { result[earlier].points >= result[later].points }
   }
 
+  // Each gain is the worth of one signal, and no signal is listed twice.
+  claim every part in result {
+    if part.reason is :fit_ceiling {
+      part.points < 0
+    } else {
+      any signal in signals { is_worth_of(part, signal, day) }
+    }
+  }
+
+  claim if signals.all_distinct(signal => signal.source.key()) { has_no_repeats(result) }
+
   var parts = List<Contribution>()
-  for signal in signals {
+  for at, signal in signals {
+    invariant every part in parts {
+      any done in 0..at { is_worth_of(part, signals[done], day) }
+    }
+
+    invariant if signals.all_distinct(each => each.source.key()) { has_no_repeats(parts) }
+
     points = signal.worth(day)
     if points > 0 {
       parts.push(Contribution { reason: reason_for(signal, day), points })
@@ -54,8 +71,37 @@ pub fn contributions(signals: [Signal], fit: Int, day: DayNumber) -> List<Contri
   parts
 }
 
+pub spec fn is_worth_of(part: Contribution, signal: Signal, day: DayNumber) -> Bool {
+  is_reason_for(part.reason, signal.source)
+    and part.points == exact_worth(signal, day)
+    and signal.reward.allows(part.points)
+}
+
+spec fn is_reason_for(reason: Reason, source: Source) -> Bool {
+  match reason {
+    :action(repeats) => source is :action(name) and name == repeats.name
+    :roles(_) => source is :roles(_)
+    :fit_ceiling => false
+  }
+}
+
+// Says that no action is listed twice, and nor are the roles or the ceiling.
+pub spec fn has_no_repeats(parts: [Contribution]) -> Bool {
+  parts.all_distinct(part => part.reason.key())
+}
+
+spec fn Reason.key(self) -> (Int, Text) {
+  match self {
+    :action(repeats) => (0, repeats.name)
+    :roles(_) => (1, "")
+    :fit_ceiling => (2, "")
+  }
+}
+
 // The signal has to be worth something on `day`.
 fn reason_for(signal: Signal, day: DayNumber) -> Reason {
+  claim is_reason_for(result, signal.source)
+
   unfaded = signal.days.count(earned => fade.percent_left(signal.reward.fade, day - earned) > 0)
   match signal.source {
     :action(name) => {
