@@ -27,17 +27,35 @@ fn ranking_row(lead: Lead) -> List<Text> {
   ]
 }
 
-// The weaker reasons are lumped together, so that even this short list adds up to the score.
 fn reasons_in_brief(standing: Assessment) -> Text {
+  brief_terms(standing).map(term => "{term.title} {signed(term.points)}").join(", ")
+}
+
+data Term { title: Text, points: Int }
+
+// The weaker reasons are lumped together, so that even this short list adds up to the score.
+fn brief_terms(standing: Assessment) -> List<Term> {
+  claim result.sum(term => term.points) == standing.contributions.sum(part => part.points)
+
   strongest = standing.strongest_reasons(reasons_shown)
-  var terms = strongest.map(part => "{title(part.reason)} {signed(part.points)}")
-  others = standing.interest - strongest.sum(part => part.points)
-  if others > 0 { terms.push("others {signed(others)}") }
-  for part in standing.contributions {
-    if part.points < 0 { terms.push("{title(part.reason)} {signed(part.points)}") }
+  var terms = strongest.map(part => Term { title: title(part.reason), points: part.points })
+  gains = standing.contributions.sum(part => max(part.points, 0))
+  others = gains - strongest.sum(part => part.points)
+  if others > 0 { terms.push(Term { title: "others", points: others }) }
+  spec listed = terms.sum(term => term.points)
+  prove standing.contributions.filter(part => part.points > 0).sum(part => part.points) == gains
+  prove strongest.sum(part => part.points) <= gains
+  prove listed == gains
+  for at, part in standing.contributions {
+    invariant terms.sum(term => term.points)
+      == gains + standing.contributions[..at].sum(done => min(done.points, 0))
+
+    if part.points < 0 {
+      terms.push(Term { title: title(part.reason), points: part.points })
+    }
   }
 
-  terms.join(", ")
+  terms
 }
 
 // Returns a company's band and forecast, and every part of its score and its fit.
@@ -91,6 +109,8 @@ fn details(reason: Reason) -> Text {
 }
 
 fn signed(points: Int) -> Text {
+  claim result.to_int() == points
+
   if points > 0 { "+{points}" } else { "{points}" }
 }
 

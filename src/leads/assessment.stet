@@ -19,6 +19,10 @@ pub data Decline { drops_on: Date, drops_to: Text, cold_on: Date }
 
 // Returns the contributions that raise the score most, at most `count` of them.
 pub fn Assessment.strongest_reasons(self, count: Size) -> List<Contribution> {
+  spec gains = @contributions.filter(part => part.points > 0)
+
+  claim result.is_prefix_of(gains) and result.size == min(count, gains.size)
+
   copy @contributions.filter(part => part.points > 0).first_items(count)
 }
 
@@ -34,6 +38,14 @@ pub fn assess(playbook: Playbook, fit: Int, events: [Event], today: Date) -> Ass
   claim if succeeds {
     result.band == playbook.bands[level_of(playbook.bands, result.score)].name
   }
+
+  // The interest is all that's gained, and the ceiling takes away only what's above the fit.
+  claim if succeeds {
+    result.interest == scoring.gains(result.contributions)
+      and result.score == min(result.interest, fit)
+  }
+
+  claim if succeeds { scoring.is_strongest_first(result.contributions) }
 
   // However often an action is repeated, it's listed once and earns no more than its cap allows.
   // It's listed by its name in the playbook, where `Actions` rules out a second spelling.
@@ -68,6 +80,7 @@ fn assess_signals(bands: Bands, signals: [Signal], fit: Int, today: DayNumber) -
   claim fails == (exact_score(signals, fit, forecast.last_day) >= bands[1].min_score)
   claim if succeeds {
     result.score == exact_score(signals, fit, today)
+      and result.interest == interest.exact_interest(signals, today)
       and result.contributions.sum(part => part.points) == result.score
       and result.band == bands[level_of(bands, result.score)].name
       and (result.decline is none) == (result.score < bands[1].min_score)

@@ -33,9 +33,8 @@ pub fn score_on(signals: [Signal], fit: Int, day: DayNumber) -> Int {
 // playbook's order.
 pub fn contributions(signals: [Signal], fit: Int, day: DayNumber) -> List<Contribution> {
   claim result.sum(part => part.points) == exact_score(signals, fit, day)
-  claim every later in 0..result.size {
-    every earlier in 0..later { result[earlier].points >= result[later].points }
-  }
+  claim gains(result) == exact_interest(signals, day)
+  claim is_strongest_first(result)
 
   // Each gain is the worth of one signal, and no signal is listed twice.
   claim every part in result {
@@ -69,6 +68,14 @@ pub fn contributions(signals: [Signal], fit: Int, day: DayNumber) -> List<Contri
 
   parts.sort_by(part => -part.points)
   parts
+}
+
+pub spec fn gains(parts: [Contribution]) -> Int { parts.sum(part => max(part.points, 0)) }
+
+pub spec fn is_strongest_first(parts: [Contribution]) -> Bool {
+  every later in 0..parts.size {
+    every earlier in 0..later { parts[earlier].points >= parts[later].points }
+  }
 }
 
 pub spec fn is_worth_of(part: Contribution, signal: Signal, day: DayNumber) -> Bool {
