@@ -7,6 +7,7 @@ import ./book { Book }
 import ./fade { Step }
 import ./playbook { Action, Playbook, Reward }
 import ./profile { Profile }
+import ./scoring { Contribution, Repeats, Roles }
 
 type Few = Int where 0 <= it <= 3
 type Day = Int where 0 <= it <= 12
@@ -76,42 +77,67 @@ fn acme(setup: Setup, deeds: [Deed], day: Int) -> Assessment {
   book_of(setup, deeds).lead("Acme", date(day)).assessment
 }
 
-// The model keeps the most valuable repeats, where the code keeps the newest.
-fn model_points(rule: Rule, ages: [Int]) -> Int {
-  shares = ages.map(age => if age <= rule.lengths.0 {
+fn model_share(rule: Rule, age: Int) -> Int {
+  if age <= rule.lengths.0 {
     max(rule.shares.0, rule.shares.1)
   } else if age <= rule.lengths.0 + rule.lengths.1 + 1 {
     min(rule.shares.0, rule.shares.1)
   } else {
     0
-  })
-
-  best = if rule.cap == 0 { shares } else { copy shares.sorted().last_items(rule.cap) }
-  best.sum(share => share * rule.points) / 100
+  }
 }
 
-// Returns the points for each action and for the roles.
-fn model_parts(setup: Setup, deeds: [Deed], day: Int) -> List<Int> {
-  own = deeds.filter(deed => deed.person.company == "Acme" and deed.day <= day)
-  var parts = Kind.all.map(
-    kind => model_points(
-      setup.rules[Int(kind)],
-      own.filter(deed => deed.kind == kind).map(deed => day - deed.day),
-    )
-  )
-  role_rule = setup.role_rule else return parts
+// The model keeps the most valuable repeats, where the code keeps the newest.
+fn model_counted(rule: Rule, ages: [Int]) -> List<Int> {
+  shares = ages.map(age => model_share(rule, age)).filter(share => share > 0)
+  if rule.cap == 0 { shares } else { copy shares.sorted().last_items(rule.cap) }
+}
 
+fn model_points(rule: Rule, ages: [Int]) -> Int {
+  model_counted(rule, ages).sum(share => share * rule.points) / 100
+}
+
+fn model_action(rule: Rule, name: Str, ages: [Int], day: Int) -> Contribution? {
+  latest = date(day - try ages.min())
+  counted = model_counted(rule, ages).size
+  over_cap = ages.count(age => model_share(rule, age) > 0) - counted
+  Contribution {
+    reason: :action(Repeats { name, counted, over_cap, latest }),
+    points: model_points(rule, ages),
+  }
+}
+
+fn model_roles(setup: Setup, own: [Deed], day: Int) -> Contribution? {
+  rule = try setup.role_rule
   keen = own.filter(deed => setup.rules[Int(deed.kind)].points > 0)
-  role_ages = ["finance", "design", "legal", "sales"].filter_map(role => {
-    keen.filter(deed => deed.person.role == role).map(deed => day - deed.day).min()
+  var roles = List<(Int, Text)>()
+  for role in ["finance", "design", "legal", "sales"] {
+    ages = keen.filter(deed => deed.person.role == role).map(deed => day - deed.day)
+    if ages.min() is some(age) and model_share(rule, age) > 0 { roles.push((age, role)) }
+  }
+
+  if roles.is_empty() { return none }
+  roles.sort()
+  Contribution {
+    reason: :roles(Roles { names: roles.map(role => role.1) }),
+    points: model_points(rule, roles[1..].map(role => role.0)),
+  }
+}
+
+// Returns what each action and the roles earn, in the playbook's order.
+fn model_parts(setup: Setup, deeds: [Deed], day: Int) -> List<Contribution> {
+  own = deeds.filter(deed => deed.person.company == "Acme" and deed.day <= day)
+  var parts = Kind.all.filter_map(kind => {
+    ages = own.filter(deed => deed.kind == kind).map(deed => day - deed.day)
+    model_action(setup.rules[Int(kind)], kind.name, ages, day)
   })
 
-  if role_ages.size > 1 { parts.push(model_points(role_rule, role_ages.sorted()[1..])) }
-  parts
+  if model_roles(setup, own, day) is some(part) { parts.push(part) }
+  parts.filter(part => part.points > 0)
 }
 
 fn model_score(setup: Setup, deeds: [Deed], day: Int) -> Int {
-  min(model_parts(setup, deeds, day).sum(), setup.fit * 3)
+  min(model_parts(setup, deeds, day).sum(part => part.points), setup.fit * 3)
 }
 
 fn model_band(setup: Setup, deeds: [Deed], day: Int) -> Text {
@@ -120,12 +146,17 @@ fn model_band(setup: Setup, deeds: [Deed], day: Int) -> Text {
 
 test "the score, band and reasons are the model's" (setup: Setup, deeds: List<Deed>, today: Day) {
   result = acme(setup, deeds, today)
-  parts = model_parts(setup, deeds, today)
+  var parts = model_parts(setup, deeds, today).sorted_by(part => -part.points)
   expect result.score == model_score(setup, deeds, today)
-  expect result.interest == parts.sum()
+  expect result.interest == parts.sum(part => part.points)
   expect result.band == model_band(setup, deeds, today)
-  expect result.strongest_reasons(3).map(part => part.points)
-    == parts.filter(points => points > 0).sorted().reversed()
+  expect result.strongest_reasons(3) == parts
+
+  if result.interest > result.score {
+    parts.push(Contribution { reason: :fit_ceiling, points: result.score - result.interest })
+  }
+
+  expect result.contributions == parts
 }
 
 test "the forecast is what waiting day by day finds" (setup: Setup, deeds: List<Deed>, today: Day) {
