@@ -1,0 +1,153 @@
+// Tries rule 6 on generated companies, contacts and activity, added in any order and typed in any
+// case, against a model that keeps plain lists and compares no text.
+import time { Date }
+import ./bands { Band }
+import ./book { Book, Refusal }
+import ./fade { Step }
+import ./playbook { Action, Playbook, Reward }
+import ./profile { Criterion, Profile }
+
+// Birch's fit is low enough to be reached.
+table Firm | fit: Int {
+  acme     | 900_000
+  birch    | 101
+  cedar    | 800_000
+}
+
+// Some of these contain others, which isn't a match.
+table Domain | text: Str {
+  acme       | "acme.example"
+  branch     | "eu.acme.example"
+  lookalike  | "notacme.example"
+}
+
+table Kind | points: Int {
+  visit    | 1
+  call     | 100
+}
+
+const role_points = 10_000
+
+type User = ann | bo
+type Role = finance | legal
+type Spelling = plain | shouted
+
+data Address { user: User, domain: Domain }
+data Deed { address: Address, kind: Kind, is_tomorrow: Bool }
+
+type Call = company(Firm, Domain?) | contact(Address, Firm?, Role?) | activity(Deed)
+
+const today = Date { year: 2027, month: 1, day: 6 }
+
+fn Spelling.typed(self, text: Str) -> Text {
+  if self == :shouted { " {text.upper_ascii()} " } else { text }
+}
+
+fn Address.email(self) -> Text { "{@user.name}@{@domain.text}" }
+
+fn Deed.date(self) -> Date {
+  if @is_tomorrow { Date { ..today, day: 7 } } else { today }
+}
+
+fn reward(points: Int) -> Reward {
+  Reward { points, fade: [Step { under_days: 9, percent: 100 }] }
+}
+
+fn empty_book() -> Book {
+  criteria =
+    Firm.all.map(firm => Criterion { attribute: "id", one_of: [firm.name], points: firm.fit })
+  Book.new(Playbook {
+    bands: [Band { name: "cold", min_score: 0 }, Band { name: "hot", min_score: 1 }],
+    profile: Profile { criteria },
+    actions: Kind.all.map(kind => Action { name: kind.name, reward: reward(kind.points) }),
+    extra_roles: reward(role_points),
+  })
+}
+
+// Returns "ok", or the name of the refusal.
+fn make_call(edit book: Book, call: Call, spelling: Spelling) -> Text {
+  match call {
+    :company(firm, domain) => {
+      domains = [domain].filter_map(given => given.map(each => spelling.typed(each.text)))
+      book.add_company(spelling.typed(firm.name), [("id", firm.name)], domains)
+    }
+    :contact(address, firm, role) => book.add_contact(
+      spelling.typed(address.email()),
+      spelling.typed(firm?.name else ""),
+      spelling.typed(role?.name else ""),
+    )
+    :activity(deed) =>
+      book.record(deed.date(), spelling.typed(deed.address.email()), spelling.typed(deed.kind.name))
+  } catch Refusal(refusal) {
+    return refusal.name
+  }
+
+  "ok"
+}
+
+data Listed { firm: Firm, domain: Domain? }
+data Member { address: Address, firm: Firm, role: Role? }
+data Credit { firm: Firm, role: Role?, deed: Deed }
+data Model { listed: List<Listed> = [], members: List<Member> = [], credits: List<Credit> = [] }
+
+fn Model.owner(self, domain: Domain) -> Firm? {
+  @listed.first_where(each => each.domain == domain)?.firm
+}
+
+fn Model.make_call(edit self, call: Call) -> Text {
+  match call {
+    :company(firm, domain) => {
+      if @listed.any(each => each.firm == firm) { return "repeated_company" }
+      if domain is some(given) and @owner(given) is not none { return "shared_domain" }
+      @listed.push(Listed { firm, domain })
+    }
+    :contact(address, named, role) => {
+      firm = named else @owner(address.domain) else return "unmatched"
+      if not @listed.any(each => each.firm == firm) { return "unknown_company" }
+      member = Member { address, firm, role }
+      if @members.any(known => known.address == address and known != member) {
+        return "conflicting_contact"
+      }
+
+      @members.push(member)
+    }
+    :activity(deed) => {
+      member = @members.first_where(known => known.address == deed.address)
+      firm = member?.firm else @owner(deed.address.domain) else return "unmatched"
+      @credits.push(Credit { firm, role: member?.role, deed })
+    }
+  }
+
+  "ok"
+}
+
+// Returns each company's name, fit, interest and score, from the first to call.
+fn Model.standings(self) -> List<(Text, Int, Int, Int)> {
+  var rows = List<(Text, Int, Int, Int)>()
+  for Listed { firm, .. } in @listed {
+    own = @credits.filter(credit => credit.firm == firm and not credit.deed.is_tomorrow)
+    roles = Role.all.count(role => own.any(credit => credit.role == role))
+    interest = own.sum(credit => credit.deed.kind.points) + max(roles - 1, 0) * role_points
+    rows.push((firm.name, firm.fit, interest, min(interest, firm.fit)))
+  }
+
+  rows.sorted_by(row => (-row.3, -row.1))
+}
+
+fn standings(book: Book) -> List<(Text, Int, Int, Int)> {
+  book.rank(today).map(lead => {
+    standing = lead.assessment
+    (lead.company.lower_ascii(), lead.fit.points, standing.interest, standing.score)
+  })
+}
+
+test "each activity counts toward its own company, or is refused" (calls: List<(Call, Spelling)>) {
+  var book = empty_book(), model = Model {}
+  for (call, spelling) in calls {
+    expect make_call(edit book, call, spelling) == model.make_call(call)
+    expect standings(book) == model.standings()
+    expect book.count_after(today) == model.credits.count(credit => credit.deed.is_tomorrow)
+  }
+
+  for lead in book.rank(today) { expect book.lead(lead.company, today) == lead }
+}
