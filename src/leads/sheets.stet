@@ -21,6 +21,12 @@ pub type Unmatched = refuse | skip
 // Needs the column `company`, and one for each attribute in the profile. If there's a column
 // `domains`, it lists them with spaces between.
 pub fn add_companies(edit book: Book, text: Str) fails BadRow | csv.ParseError {
+  // Each row that's read is added to the book, or stops the run.
+  claim if succeeds {
+    Book.add_company.calls.size == next_row.calls.count(call => call.result == true)
+      and Book.add_company never failed
+  }
+
   var rows = reader(text, ["company"])
   while next_row(edit rows) {
     attributes = List.filled_by(rows.names.size, at => (rows.names[at], rows.row[at]))
@@ -34,6 +40,18 @@ pub fn add_companies(edit book: Book, text: Str) fails BadRow | csv.ParseError {
 // Needs the columns `email`, `company` and `role`. Returns the rows that were skipped.
 pub fn add_contacts(edit book: Book, text: Str, unmatched: Unmatched = :refuse) -> List<BadRow>
     fails BadRow | csv.ParseError {
+  // Each row that's read is offered to the book, and each that's refused is returned or stops the
+  // run.
+  claim if succeeds {
+    Book.add_contact.calls.size == next_row.calls.count(call => call.result == true)
+  }
+
+  claim if succeeds {
+    result.size == Book.add_contact.calls.count(call => call.result is none)
+  }
+
+  claim if succeeds and unmatched == :refuse { result.is_empty() }
+
   var rows = reader(text, ["email", "company", "role"]), skipped = List<BadRow>()
   while next_row(edit rows) {
     book.add_contact(cell(rows, "email"), cell(rows, "company"), cell(rows, "role")) catch refusal {
@@ -47,6 +65,18 @@ pub fn add_contacts(edit book: Book, text: Str, unmatched: Unmatched = :refuse) 
 // Needs the columns `date`, `email` and `action`. Returns the rows that were skipped.
 pub fn add_activity(edit book: Book, text: Str, unmatched: Unmatched = :refuse) -> List<BadRow>
     fails BadRow | csv.ParseError {
+  // Each row that's read is offered to the book, and each that's refused is returned or stops the
+  // run.
+  claim if succeeds {
+    Book.record.calls.size == next_row.calls.count(call => call.result == true)
+  }
+
+  claim if succeeds {
+    result.size == Book.record.calls.count(call => call.result is none)
+  }
+
+  claim if succeeds and unmatched == :refuse { result.is_empty() }
+
   var rows = reader(text, ["date", "email", "action"]), skipped = List<BadRow>()
   while next_row(edit rows) {
     written = cell(rows, "date")

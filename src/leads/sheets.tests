@@ -49,6 +49,32 @@ test "unmatched rows are skipped only on request, and are returned" {
   expect top_score(book) == 15
 }
 
+table Row  | text: Str {
+  credited | "2027-01-06,ann@acme.example,webinar,"
+  noted    | "2027-01-06,ann@acme.example,webinar,\"two, \nlines\""
+  stranger | "2027-01-06,x@y,webinar,"
+  cleared  | ",, ,"
+  empty    | ""
+}
+
+test "each row of activity is credited, or reported with its line" (rows: List<Row>) {
+  var text = "date,email,action,notes\n", strangers = List<Int>(), book = acme_book()
+  for row in rows {
+    if row == :stranger { strangers.push(text.count("\n") + 1) }
+    text.add("{row.text}\n")
+  }
+
+  expect add_activity(edit book, text, :skip).map(row => row.line) == strangers
+  expect book.lead("Acme", time.Date { year: 2027, month: 1, day: 6 }).assessment.interest
+    == 15 * rows.count(row => row is :credited | :noted)
+}
+
+test "a row with only some of its cells isn't taken for a cleared one" {
+  expect refusal_of("date,email,action\n,a@acme.example,webinar")
+    == `line 2: "" isn't a date like 2027-01-31`
+  expect refusal_of("date,email,action\n2027-01-06,,") == `line 2: the playbook has no action ""`
+}
+
 // Returns the message with which some rows of activity are refused.
 fn refusal_of(activity: Str) -> Text {
   var book = acme_book()
