@@ -39,3 +39,53 @@ test "an attribute that's left out or isn't a number is refused" {
   expect ideal().fit([("industry", "Software")]) fails :missing("employees")
   expect fit_of("Software", "50-100") fails :not_a_number("employees", "50-100")
 }
+
+test "an attribute that's given twice has its last value" {
+  fit = ideal().fit([("industry", ""), ("employees", "100"), ("Employees", "1")])
+  expect fit.points == 10
+}
+
+type Word = red | green | blue
+type Number = Int where -3 <= it <= 3
+type Asked = words(Word, Word) | at_least(Number) | at_most(Number) | between(Number, Number)
+
+fn Asked.criterion(self, points: SignedPoints) -> Criterion {
+  match self {
+    :words(a, b) => Criterion {
+      attribute: "Color",
+      one_of: [a.name, " {b.name.upper_ascii()}"],
+      points,
+    }
+    :at_least(low) => Criterion { attribute: "growth", at_least: low, points }
+    :at_most(high) => Criterion { attribute: "growth", at_most: high, points }
+    :between(a, b) => Criterion {
+      attribute: "growth",
+      at_least: min(a, b),
+      at_most: max(a, b),
+      points,
+    }
+  }
+}
+
+fn Asked.is_met(self, color: Word?, growth: Number?) -> Bool {
+  match self {
+    :words(a, b) => color == a or color == b
+    :at_least(low) => growth is some(n) and n >= low
+    :at_most(high) => growth is some(n) and n <= high
+    :between(a, b) => growth is some(n) and (n - a) * (n - b) <= 0
+  }
+}
+
+// Criteria overlap here, and numbers go below zero.
+test "every criterion that's met counts, and no other" (
+  base: Points,
+  wishes: List<(Asked, SignedPoints)>,
+  color: Word?,
+  growth: Number?,
+) {
+  profile = Profile { base, criteria: wishes.map(((asked, points)) => asked.criterion(points)) }
+  fit = profile.fit([("color", color?.name else ""), ("Growth", growth.map(n => " {n}") else "")])
+  earned = wishes.filter(wish => wish.0.is_met(color, growth)).map(wish => wish.1)
+  expect fit.matches.map(met => met.points) == earned
+  expect fit.base == base and fit.points == max(0, base + earned.sum())
+}

@@ -84,6 +84,7 @@ fn refusal_of(activity: Str) -> Text {
 
 test "any other mistake is refused, with its line" {
   expect refusal_of("date,email\n") == `line 1: there's no column "action"`
+  expect refusal_of("date,email,action,Email\n") == "two columns have the same name, on line 1"
   expect refusal_of("") == `line 1: there's no column "date"`
   expect refusal_of("date,email,action\n\n2027-02-30,x@y,webinar")
     == `line 3: "2027-02-30" isn't a date like 2027-01-31`
