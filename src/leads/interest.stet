@@ -21,6 +21,13 @@ pub fn signals_of(playbook: Playbook, events: [Event]) -> List<Signal> {
   // No action has two signals, which would each get a cap of their own, and nor do the roles.
   claim result.all_distinct(signal => signal.source.key())
 
+  // An action's signal has the day of each time that it was taken, and no other.
+  claim every position, action in playbook.actions {
+    not events.any(event => event.action == position) or any signal in result {
+      signal.source.key() == action.name and has_days_of(signal, events, position)
+    }
+  }
+
   newest_first = events.sorted_by(event => -event.day)
   var signals = List<Signal>()
   for position, action in playbook.actions {
@@ -30,9 +37,26 @@ pub fn signals_of(playbook: Playbook, events: [Event]) -> List<Signal> {
       any done in 0..position { signal.source.key() == playbook.actions[done].name }
     }
 
+    invariant every done in 0..position {
+      not events.any(event => event.action == done) or any signal in signals {
+        signal.source.key() == playbook.actions[done].name and has_days_of(signal, events, done)
+      }
+    }
+
     days = newest_first.filter(event => event.action == position).map(event => event.day)
+    proof permutation_filter(newest_first, events, event => event.action == position)
+    proof permutation_map(
+      newest_first.filter(event => event.action == position),
+      events.filter(event => event.action == position),
+      event => event.day,
+    )
     if days.is_empty() { continue }
+    prove every later in 0..days.size {
+      every earlier in 0..later { days[earlier] >= days[later] }
+    }
+
     signals.push(Signal { source: :action(action.name), reward: action.reward, days })
+    prove has_days_of(signals[signals.size - 1], events, position)
   }
 
   if role_signal(playbook, newest_first) is some(signal) { signals.push(signal) }
@@ -42,6 +66,17 @@ pub fn signals_of(playbook: Playbook, events: [Event]) -> List<Signal> {
 // What tells one source from another: an action's name, or none for the roles.
 pub spec fn Source.key(self) -> Text? {
   if self is :action(name) { name } else { none }
+}
+
+// The days are from the newest, so those are the ones that a cap keeps.
+spec fn has_days_of(signal: Signal, events: [Event], action: Int) -> Bool {
+  is_permutation(
+    signal.days,
+    events.filter(event => event.action == action).map(event => event.day),
+  )
+    and every later in 0..signal.days.size {
+      every earlier in 0..later { signal.days[earlier] >= signal.days[later] }
+    }
 }
 
 pub spec fn is_by_playbook(signal: Signal, playbook: Playbook) -> Bool {
