@@ -18,12 +18,13 @@ pub spec fn Reward.allows(self, total: Int) -> Bool {
 pub data Action { name: Text, reward: Reward }
 
 // Actions are matched whatever their case, so "demo" beside "Demo" would give one action two caps.
-pub type Actions = List<Action>
-  where every later in 0..it.size {
-    every earlier in 0..later {
-      unicode.name_key(it[earlier].name) != unicode.name_key(it[later].name)
-    }
-  }, "two actions have the same name"
+pub type Actions = List<Action> where has_distinct_names(it), "two actions have the same name"
+
+fn has_distinct_names(actions: [Action]) -> Bool {
+  claim result == actions.all_distinct(action => unicode.name_key(action.name))
+
+  Map.of(actions, action => (unicode.name_key(action.name), ())).size == actions.size
+}
 
 pub data Playbook {
   bands: Bands,
