@@ -42,10 +42,10 @@ fn brief_terms(standing: Assessment) -> List<Term> {
   gains = standing.contributions.sum(part => max(part.points, 0))
   others = gains - strongest.sum(part => part.points)
   if others > 0 { terms.push(Term { title: "others", points: others }) }
-  spec listed = terms.sum(term => term.points)
+
   prove standing.contributions.filter(part => part.points > 0).sum(part => part.points) == gains
   prove strongest.sum(part => part.points) <= gains
-  prove listed == gains
+  prove terms.sum(term => term.points) == gains
   for at, part in standing.contributions {
     invariant terms.sum(term => term.points)
       == gains + standing.contributions[..at].sum(done => min(done.points, 0))

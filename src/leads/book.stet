@@ -346,6 +346,7 @@ spec fn Book.is_lead_on(self, today: Date, lead: Lead) -> Bool {
     and company.has_lead(@playbook, today, lead)
 }
 
+// The `if` alone would also be true of a call of `assess` that doesn't return.
 spec fn Company.has_lead(self, playbook: Playbook, today: Date, lead: Lead) -> Bool {
   lead.company == @name
     and lead.fit == @fit
