@@ -65,21 +65,55 @@ Add it to a Stet program with `stet add PATH/src/leads sales/leads`. It reads no
 the types, and [sheets.stet](src/leads/sheets.stet) fills a Book from CSV text.
 
 ## What's proved
-These hold for every playbook and all activity, in calls that return:
+These hold for every playbook and all activity, in calls that return.
 
-- A company's score is never above its fit, and its band is the one that the score falls in.
-- Its contributions add up exactly to its score.
+Of each lead that `rank` or `lead` returns:
+- It's the assessment of that company's own fit and activity, on the day that was asked for.
+- Its score is never above its fit, and its band is the one that the score falls in.
+- Its contributions add up exactly to its score, and come strongest first. Its interest is the sum
+  of those that gain points, and its score is the lower of its interest and its fit.
 - If it's assessed again on a later day, with no activity in between, its score is no higher. Its
   band is the same until the predicted day, is the predicted band on that day, and is the lowest
   from the predicted cold day and no sooner.
-- Once an action's repeats are gathered, they're worth at most its cap times its points.
+- Each action, and the bonus for roles, is listed at most once. One that has a cap earns at most
+  that many times its points.
+
+Of a Book:
+- `rank` lists each company once: by score, then by fit, then by interest, and then by name.
+- An activity that's accepted is added once, with its date, action and role, to the company that its
+  address belongs to. That's the contact's company, or else the domain's. No other company changes.
+- An activity is refused only if its action is unknown or its address belongs to no company.
+- A company or a contact is kept as it was given, and never takes a domain or a contact from another
+  company.
 - A company, a contact or an activity that's refused leaves the Book as it was.
+- `count_after` is the number of activities that are dated after the day.
+
+Of the files and the command:
+- Each row that's read from CSV goes to the Book. One that's refused stops the reading, unless it's
+  unmatched and you asked to skip those, and then it's among the rows that are returned. Finding the
+  rows and their cells, and printing the skipped ones, is only tested.
+- The numbers in `rank`'s short list of reasons add up to the same total as the contributions.
+  Laying them out as text is only tested.
+
+The proofs take names to match when Stet's `unicode.name_key` says that they do.
+
+## What's checked at run time
+- A playbook's bands, fade tables and ranges, and that no two of its actions have names that match.
+  `from_json` refuses a bad one, and code that builds one panics.
+- Indexes and sums. That nothing panics is only tested.
 
 ## What's only tested
-- The exact points, which repeats are kept, the bonus for roles, and that doing more never lowers a
-  score. Generated cases are compared with a separate day-by-day model.
-- Matching a company to the profile, crediting activity to the right company, the order of the list,
-  reading the files, and what the command prints.
-- That nothing panics. Indexes and sums are checked at run time.
+Generated cases are compared with three separate models:
+- One company, day by day: the exact points, that all of its activity up to the day is scored, the
+  bonus for roles, and each reason's `counted`, `over_cap`, `latest` and names of roles. The same
+  cases test that doing more never lowers a score.
+- Several companies, with domains and unmatched people, in any order and spelling: which refusal a
+  call gets, and each company's figures.
+- The profile: which criteria a company meets, and so its fit.
+
+Other tests cover:
+- Reading the files, and what the command prints, including that the printed numbers add up.
+- That a forecast is refused only if it would be after the year 9999.
+- That a new project can add the library, and run the example above.
 - Size: a script ranks 50,000 companies with a million activities, which takes about 2 seconds and
   200 MB.
