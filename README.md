@@ -89,9 +89,9 @@ Of a Book:
 - `count_after` is the number of activities that are dated after the day.
 
 Of the files and the command:
-- Each row that's read from CSV goes to the Book. One that's refused stops the reading, unless it's
-  unmatched and you asked to skip those, and then it's among the rows that are returned. Finding the
-  rows and their cells, and printing the skipped ones, is only tested.
+- The Book gets one call for each row that's read from CSV. A refusal stops the reading, unless you
+  asked to skip, and then one skipped row is returned for each. Finding the rows and their cells,
+  skipping only unmatched people, and printing those rows are only tested.
 - The numbers in `rank`'s short list of reasons add up to the same total as the contributions.
   Laying them out as text is only tested.
 
