@@ -118,3 +118,10 @@ test "a domain is bare, and has one owner" {
   domain = each("", "https://dale.example", "@dale.example", "dale.example,")
   expect book.add_company("Dale", attributes(""), [domain]) fails Refusal.bad_domain(domain)
 }
+
+test "a cell with two addresses isn't credited to the last one's company" {
+  var book = book_with_domains()
+  both = "ann@acme.example; cy@cedar.example"
+  expect book.record(today, both, "demo request") fails Refusal.unmatched(both)
+  expect book.add_contact(both, "") fails Refusal.unmatched(both)
+}
