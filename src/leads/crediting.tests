@@ -151,3 +151,37 @@ test "each activity counts toward its own company, or is refused" (calls: List<(
 
   for lead in book.rank(today) { expect book.lead(lead.company, today) == lead }
 }
+
+table Joint | text: Str {
+  semicolon | ";"
+  comma     | ", "
+  space     | " "
+  new_line  | "\n"
+  word      | " and "
+}
+
+test "however many people are in a cell, no company gains from another's" (
+  first: Address,
+  others: List<(Joint, Address)>,
+  as_contact: Bool,
+) {
+  var book = empty_book(), cell = first.email()
+  for firm in Firm.all {
+    book.add_company(firm.name, [("id", firm.name)], [Domain.all[Int(firm)].text])
+  }
+
+  for (joint, address) in others { cell.add("{joint.text}{address.email()}") }
+  {
+    if as_contact { book.add_contact(cell, "") }
+    book.record(today, cell, "call")
+  } catch Refusal(refusal) {
+    expect refusal == :unmatched(cell) and not others.is_empty()
+    return
+  }
+
+  gainer = book.rank(today)[0]
+  expect gainer.assessment.score > 0
+  for address in [first] + others.map(other => other.1) {
+    expect Firm.all[Int(address.domain)].name == gainer.company
+  }
+}
