@@ -27,6 +27,7 @@
   outer spaces. Nothing looser matches: "Acme Inc" isn't "Acme", "CFO" isn't "Finance", and
   eu.acme.example isn't acme.example.
 - A contact's own company comes before their domain, and a domain belongs to one company.
+- A cell with several addresses is matched by none of their domains, so it's unmatched.
 - In the library, activity is credited when it's recorded, so a contact who's added later doesn't
   change it.
 - A contact who names an unlisted company, one address with two companies or roles, a company that's

@@ -50,6 +50,7 @@ Refusal is Shown {
       :shared_domain(domain) => "the domain \"{domain}\" belongs to another company"
       :blank_email => "a contact needs an email address"
       :conflicting_contact(email) => "\"{email}\" is listed already, with another company or role"
+      :unmatched(email) if email.count("@") > 1 => "\"{email}\" isn't a single address"
       :unmatched(email) => "\"{email}\" belongs to no company"
       :unknown_action(name) => "the playbook has no action \"{name}\""
     }
@@ -180,8 +181,9 @@ pub fn Book.add_contact(edit self, email: Str, company: Str, role: Str = "") fai
 fn Book.company_key_by_domain(self, email: Str) -> Text {
   claim if succeeds { @domain_owner(email) == result } else { @domain_owner(email) is none }
 
+  // No listed domain has an @, so a cell with several addresses matches none of their companies.
   address = name_key(email)
-  (_, some(domain)) = address.cut_last('@') else fail Refusal.unmatched(email)
+  (_, some(domain)) = address.cut('@') else fail Refusal.unmatched(email)
   @company_keys_by_domain.get(domain) else fail Refusal.unmatched(email)
 }
 
@@ -229,10 +231,10 @@ spec fn Book.owner(self, email: Str) -> Text? {
   }
 }
 
-// The key of the company that has the domain after the address's last @.
+// The key of the company that has the domain after the address's first @.
 spec fn Book.domain_owner(self, email: Str) -> Text? {
   address = name_key(email)
-  if address.cut_last('@').1 is some(domain) { @company_keys_by_domain.get(domain) } else { none }
+  if address.cut('@').1 is some(domain) { @company_keys_by_domain.get(domain) } else { none }
 }
 
 spec fn Book.role_of(self, email: Str) -> Text? {

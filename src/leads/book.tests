@@ -124,4 +124,5 @@ test "a cell with two addresses isn't credited to the last one's company" {
   both = "ann@acme.example; cy@cedar.example"
   expect book.record(today, both, "demo request") fails Refusal.unmatched(both)
   expect book.add_contact(both, "") fails Refusal.unmatched(both)
+  expect "{Refusal.unmatched(both)}" == "\"{both}\" isn't a single address"
 }
