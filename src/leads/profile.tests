@@ -40,9 +40,9 @@ test "an attribute that's left out or isn't a number is refused" {
   expect fit_of("Software", "50-100") fails :not_a_number("employees", "50-100")
 }
 
-test "an attribute that's given twice has its last value" {
-  fit = ideal().fit([("industry", ""), ("employees", "100"), ("Employees", "1")])
-  expect fit.points == 10
+test "an attribute with two values is refused" {
+  expect ideal()
+    .fit([("industry", "Competitor"), ("employees", "100"), ("Industry", "Software")]) fails _
 }
 
 type Word = red | green | blue
