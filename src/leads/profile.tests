@@ -89,3 +89,23 @@ test "every criterion that's met counts, and no other" (
   expect fit.matches.map(met => met.points) == earned
   expect fit.base == base and fit.points == max(0, base + earned.sum())
 }
+
+table Column | text: Str {
+  color      | "color"
+  shouted    | " COLOR"
+  not_asked  | "notes"
+}
+
+test "a fit never rests on a guess between values" (given: List<(Column, Word)>) {
+  profile = Profile { criteria: [Asked.words(:red, :green).criterion(10)] }
+  colors = given.filter(pair => pair.0 != :not_asked).map(pair => pair.1)
+  is_clear = not colors.is_empty() and colors.all(color => color == colors[0])
+  attributes: List<(Text, Text)> = given.map(((column, word)) => (column.text, word.name))
+  fit = profile.fit(attributes) catch _ {
+    expect not is_clear
+    return
+  }
+
+  expect is_clear
+  expect fit.points == if colors[0] == :blue { 0 } else { 10 }
+}
