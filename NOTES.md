@@ -42,8 +42,8 @@
 - Activity dated after the day being scored is in neither the score nor the forecast, and the
   command says how much of it there is in the whole folder.
 - A blank attribute meets no criterion. A missing column, or text where the profile needs a whole
-  number, is refused. So is a column that's there twice, but an attribute that's passed twice to
-  `add_company` has its last value.
+  number, is refused. So is a column that's there twice, and an attribute of the profile's that's
+  passed to `add_company` with two different values.
 - A contribution of 0 isn't listed, and nor is a repeat that has faded to nothing.
 - A cold company has no drop date. If a company wouldn't go cold by 9999-12-31, the call is refused.
 - Points and thresholds in a playbook are at most 1,000,000, so that no sum can overflow.

@@ -25,12 +25,16 @@ pub data Match { attribute: Text, value: Text, points: SignedPoints }
 // `points` is the highest score that the company can have.
 pub data Fit { points: Int, base: Points, matches: List<Match> } where points >= 0
 
-pub type BadAttribute = missing(Text) | not_a_number(attribute: Text, value: Text)
+pub type BadAttribute =
+  | missing(Text)
+  | conflicting(Text)
+  | not_a_number(attribute: Text, value: Text)
 
 BadAttribute is Shown {
   fn text(self) -> Text {
     match self {
       :missing(attribute) => "the profile asks for \"{attribute}\", which isn't given"
+      :conflicting(attribute) => "\"{attribute}\" is given twice, with different values"
       :not_a_number(attribute, value) => "{attribute} must be a whole number, not \"{value}\""
     }
   }
@@ -38,22 +42,33 @@ BadAttribute is Shown {
 
 // `attributes` has a company's names and values, as in ("industry", "Software"). A blank value is
 // unknown, and meets no criterion. One that's left out is refused, since a misspelled name would
-// otherwise lower every company's ceiling unnoticed.
+// otherwise lower every company's ceiling unnoticed. So is one with two different values.
 pub fn Profile.fit(self, attributes: [(Text, Text)]) -> Fit fails BadAttribute {
   claim if succeeds {
     result.points == max(0, @base + result.matches.sum(met => met.points))
   }
 
-  values = Map.of(attributes, ((name, value)) => (unicode.name_key(name), value))
+  values = values_by_name(attributes)
   var matches = List<Match>()
   for criterion in @criteria {
     Criterion { attribute, points, .. } = criterion
     given = values.get(unicode.name_key(attribute)) else fail BadAttribute.missing(attribute)
-    value = unicode.trim(given)
+    value = given else fail BadAttribute.conflicting(attribute)
     if criterion.is_met_by(value) { matches.push(Match { attribute, value, points }) }
   }
 
   Fit { points: max(0, @base + matches.sum(met => met.points)), base: @base, matches }
+}
+
+// A name with different values has none, which only matters if the profile asks for it.
+fn values_by_name(attributes: [(Text, Text)]) -> Map<Text, Text?> {
+  var values = Map<Text, Text?>()
+  for (name, value) in attributes {
+    edit known = values.get_or_insert(unicode.name_key(name), unicode.trim(value))
+    if known is some(first) and unicode.name_key(first) != unicode.name_key(value) { known = none }
+  }
+
+  values
 }
 
 fn Criterion.is_met_by(self, value: Str) -> Bool {

@@ -41,8 +41,8 @@ test "an attribute that's left out or isn't a number is refused" {
 }
 
 test "an attribute with two values is refused" {
-  expect ideal()
-    .fit([("industry", "Competitor"), ("employees", "100"), ("Industry", "Software")]) fails _
+  attributes: List<(Text, Text)> = [("industry", "Competitor"), ("Industry", "Software")]
+  expect ideal().fit(attributes) fails :conflicting("industry")
 }
 
 type Word = red | green | blue
