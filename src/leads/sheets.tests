@@ -49,6 +49,15 @@ test "unmatched rows are skipped only on request, and are returned" {
   expect top_score(book) == 15
 }
 
+test "a contact with a second role is refused, even if that row has no company" {
+  var book = acme_book()
+  contacts = "email,company,role\npat@mail.example,Acme,Owner\npat@mail.example,,Finance\n"
+  expect add_contacts(edit book, contacts, :skip) fails BadRow {
+    line: 3,
+    message: `"pat@mail.example" is listed already, with another company or role`,
+  }
+}
+
 table Row  | text: Str {
   credited | "2027-01-06,ann@acme.example,webinar,"
   noted    | "2027-01-06,ann@acme.example,webinar,\"two, \nlines\""
