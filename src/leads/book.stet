@@ -147,6 +147,9 @@ pub fn Book.add_contact(edit self, email: Str, company: Str, role: Str = "") fai
     succeeds == (owner is some(key) and @companies.has(key))
   }
 
+  // This is the one refusal that can be skipped, so it's never given for someone who has a company.
+  claim if fails :unmatched(_) { (old self).owner(email) is none }
+
   claim if fails { identical(self, old self) }
 
   // The contact has the company and the role that were given.
