@@ -26,13 +26,15 @@
 - Companies, addresses, roles, actions, columns and a profile's words match whatever their case and
   outer spaces. Nothing looser matches: "Acme Inc" isn't "Acme", "CFO" isn't "Finance", and
   eu.acme.example isn't acme.example.
-- A contact's own company comes before their domain, and a domain belongs to one company.
+- A contact's own company comes before their domain, even in a later row of theirs whose company is
+  blank. A domain belongs to one company.
 - A cell with several addresses is matched by none of their domains, so it's unmatched.
 - In the library, activity is credited when it's recorded, so a contact who's added later doesn't
   change it.
 - A contact who names an unlisted company, one address with two companies or roles, a company that's
-  listed twice and an unknown action are always refused, even with `--skip-unmatched`. To ignore an
-  action, give it 0 points.
+  listed twice and an unknown action are always refused, even with `--skip-unmatched`. Rows are
+  taken in order, so one that was skipped isn't compared with later ones. To ignore an action, give
+  it 0 points.
 - A playbook can't have two actions whose names match. `from_json` refuses one. In code it panics, as
   bad bands or fades do, and `Actions.of` returns none instead.
 - A blank role, and an action with 0 points, earn no bonus for roles.

@@ -133,11 +133,11 @@ fn is_bare_domain(text: Str) -> Bool {
   not text.is_empty() and not text.bytes.any(byte => byte is '/' | '@' | ',' | ';' | ' ')
 }
 
-// If the company is blank, it's found by the address's domain. A blank role is unknown, and earns
-// no bonus. Adding the very same contact again does nothing.
+// If the company is blank, it's the one that the contact has already, or else their domain's. A
+// blank role is unknown, and earns no bonus. Adding the very same contact again does nothing.
 pub fn Book.add_contact(edit self, email: Str, company: Str, role: Str = "") fails Refusal {
   spec owner = if name_key(company).is_empty() {
-    (old self).domain_owner(email)
+    (old self).owner(email)
   } else {
     name_key(company)
   }
@@ -170,7 +170,7 @@ pub fn Book.add_contact(edit self, email: Str, company: Str, role: Str = "") fai
   key = name_key(email)
   if key.is_empty() { fail Refusal.blank_email }
   var company_key = name_key(company)
-  if company_key.is_empty() { company_key = @company_key_by_domain(email) }
+  if company_key.is_empty() { company_key = @identify(email).company_key }
   if not @companies.has(company_key) { fail Refusal.unknown_company(company) }
   role_key = name_key(role)
   contact = Contact { company_key, role: if role_key.is_empty() { none } else { role_key } }
@@ -181,13 +181,20 @@ pub fn Book.add_contact(edit self, email: Str, company: Str, role: Str = "") fai
   @contacts[key] = contact
 }
 
-fn Book.company_key_by_domain(self, email: Str) -> Text {
-  claim if succeeds { @domain_owner(email) == result } else { @domain_owner(email) is none }
+// Someone who isn't a contact has their domain's company, and no role.
+fn Book.identify(self, email: Str) -> Contact {
+  claim fails == (@owner(email) is none)
+  claim if succeeds {
+    @owner(email) == result.company_key and @role_of(email) == result.role
+  }
+
+  address = name_key(email)
+  if @contacts.get(address) is some(known) { return known }
 
   // No listed domain has an @, so a cell with several addresses matches none of their companies.
-  address = name_key(email)
   (_, some(domain)) = address.cut('@') else fail Refusal.unmatched(email)
-  @company_keys_by_domain.get(domain) else fail Refusal.unmatched(email)
+  company_key = @company_keys_by_domain.get(domain) else fail Refusal.unmatched(email)
+  Contact { company_key, role: none }
 }
 
 // Credits an action to the contact's company. Someone who isn't a contact yet is matched by their
@@ -219,8 +226,7 @@ pub fn Book.record(edit self, date: Date, email: Str, action_name: Str) fails Re
   claim identical(self, Book { ..old self, companies: @companies })
 
   action = @playbook.find_action(action_name) else fail Refusal.unknown_action(action_name)
-  contact = @contacts.get(name_key(email))
-    else Contact { company_key: @company_key_by_domain(email), role: none }
+  contact = @identify(email)
   edit company = @companies.get(contact.company_key) else panic("a contact's company is listed")
   company.events.push(Event { day: date.day_number(), action, role: contact.role })
 }

@@ -77,7 +77,7 @@ test "what would be lost or miscredited is refused" {
 test "a person has one company and one role" {
   var book = sample_book()
   ann = "ann@acme.example"
-  book.add_contact(ann, "acme", "FINANCE")
+  book.add_contact(ann, each("acme", ""), "FINANCE")
   expect book.add_contact(ann, "Birch", "Finance") fails Refusal.conflicting_contact(ann)
   expect book.add_contact(ann, "Acme", "Legal") fails Refusal.conflicting_contact(ann)
 }

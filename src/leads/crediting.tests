@@ -102,7 +102,8 @@ fn Model.make_call(edit self, call: Call) -> Text {
       @listed.push(Listed { firm, domain })
     }
     :contact(address, named, role) => {
-      firm = named else @owner(address.domain) else return "unmatched"
+      own = @members.first_where(known => known.address == address)?.firm
+      firm = named else own else @owner(address.domain) else return "unmatched"
       if not @listed.any(each => each.firm == firm) { return "unknown_company" }
       member = Member { address, firm, role }
       if @members.any(known => known.address == address and known != member) {
