@@ -26,7 +26,7 @@ To see every part of one company's score and fit:
 Without `--on`, the day is today in your time zone. `--json` prints the same for another program.
 An address that belongs to no company stops the run, unless you pass `--skip-unmatched`, which lists
 each such row on standard error. The exit code is 1 for a mistake in the data, 2 for a bad option or
-a file that can't be read, and 3 if output was lost.
+a file that can't be read, and 3 if output or a warning was lost.
 
 ## The folder
 Copy [demo/](demo) to start. The files are UTF-8, and dates look like 2027-01-31.

@@ -31,8 +31,19 @@ BadFile is Shown {
   fn text(self) -> Text { "{@name}: {@message}" }
 }
 
-fn print_message(message: Str) {
-  io.print_error("lead-bands: {printf.replace_control_chars(message)}")
+fn message_line(message: Str) -> Text { "lead-bands: {printf.replace_control_chars(message)}" }
+
+fn print_error(message: Str) { io.print_error(message_line(message)) }
+
+data LostWarning {}
+
+LostWarning is Shown {
+  fn text(self) -> Text { "a warning couldn't be written" }
+}
+
+// A warning is the only sign that something was left out, so the run can't go on without it.
+fn warn(message: Str) {
+  if Stderr.write("{message_line(message)}\n") is not :done { fail LostWarning {} }
 }
 
 // Reads one file, and puts its name on whatever `parse` refuses.
@@ -43,7 +54,7 @@ fn parse_file<T: Owned, E: Shown>(folder: Path, name: Str, parse: fn(Str) -> T f
 
 // `add` returns the rows that it skipped, and each of those is reported.
 fn add_rows<E: Shown>(folder: Path, name: Str, add: fn(Str) -> List<sheets.BadRow> fails E) {
-  for row in parse_file(folder, name, add) { print_message("skipped {name}: {row}") }
+  for row in parse_file(folder, name, add) { warn("skipped {name}: {row}") }
 }
 
 fn load_book(folder: Path, unmatched: sheets.Unmatched) -> Book {
@@ -65,7 +76,7 @@ fn run(options: Options) -> Text {
   book = load_book(folder.path(), if options.skip_unmatched { :skip } else { :refuse })
   later = book.count_after(today)
   if later > 0 {
-    print_message("left out {later.with_noun("activity", "activities")} after {today}")
+    warn("left out {later.with_noun("activity", "activities")} after {today}")
   }
 
   match options.command {
@@ -79,12 +90,16 @@ fn run(options: Options) -> Text {
 fn main() -> u8 {
   options = cli.read<Options>("lead-bands") catch e { return cli.report(e) }
   output = run(options) catch e {
-    print_message("{e}")
-    return if e is io.Error(_) { 2 } else { 1 }
+    print_error("{e}")
+    return match e {
+      io.Error(_) => 2
+      LostWarning(_) => 3
+      else => 1
+    }
   }
 
   io.with_stdout(add => add(output)) catch e {
-    print_message("the output is incomplete: {e}")
+    print_error("the output is incomplete: {e}")
     return 3
   }
 
