@@ -56,6 +56,12 @@ test "equal scores are ranked by fit, then interest, then name" {
   expect scores(book) == ["Acme 60", "Birch 60", "Alder 60", "Cedar 0"]
 }
 
+test "a name that starts with a small letter isn't ranked after Z" {
+  var book = Book.new(demo_playbook())
+  for name in ["Zoom", "eBay", "Fig", "adidas"] { book.add_company(name, attributes("Retail")) }
+  expect scores(book) == ["adidas 0", "eBay 0", "Fig 0", "Zoom 0"]
+}
+
 test "activity after the day is counted apart" {
   var book = sample_book()
   book.record(today, "bo@birch.example", "webinar")
