@@ -374,7 +374,7 @@ spec fn comes_before(a: Lead, b: Lead) -> Bool {
     return a.assessment.interest > b.assessment.interest
   }
 
-  a.company < b.company
+  name_key(a.company) < name_key(b.company)
 }
 
 fn Company.lead(self, playbook: Playbook, today: Date) -> Lead {
