@@ -22,7 +22,8 @@
    without my being told.
 
 ## Other rules that a user would notice
-- Equal scores are ranked by fit, then by the interest that the ceiling hides, and then by name.
+- Equal scores are ranked by fit, then by the interest that the ceiling hides, and then by name,
+  whatever its case. A letter with an accent comes after z.
 - Companies, addresses, roles, actions, columns and a profile's words match whatever their case and
   outer spaces. Nothing looser matches: "Acme Inc" isn't "Acme", "CFO" isn't "Finance", and
   eu.acme.example isn't acme.example.

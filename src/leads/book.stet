@@ -297,7 +297,12 @@ pub fn Book.rank(self, today: Date) -> List<Lead> fails BeyondCalendar {
   var leads = List<Lead>()
   for _, company in @companies { leads.push(company.lead(@playbook, today)) }
   leads.sort_by(
-    lead => (-lead.assessment.score, -lead.fit.points, -lead.assessment.interest, lead.company[..])
+    lead => (
+      -lead.assessment.score,
+      -lead.fit.points,
+      -lead.assessment.interest,
+      name_key(lead.company),
+    )
   )
   leads
 }
