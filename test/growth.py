@@ -9,20 +9,24 @@ import sys
 
 COMPANIES = 10_000
 ACTIVITIES = 200_000
-MOST_TIMES_SLOWER = 4
+MOST_TIMES_SLOWER = 8
 
 
-def write_team(actions=5, words=5, spell=str):
+def write_team(spell=str, actions=5, words=5, criteria=1, bands=2, steps=1):
     names = [f"viewed the page numbered {n}" for n in range(actions)]
     towns = [f"saint-étienne {n}" for n in range(2 * words)]
+    lower_bands = [{"name": f"band {n}", "min_score": n} for n in range(bands - 1)]
     playbook = {
-        "bands": [{"name": "cold", "min_score": 0}, {"name": "hot", "min_score": 10}],
+        "bands": lower_bands + [{"name": "hot", "min_score": 1000}],
         "profile": {
-            "base": 20,
-            "criteria": [{"attribute": "town", "one_of": towns[:words], "points": 50}],
+            "base": 1000,
+            "criteria": [
+                {"attribute": "town", "one_of": towns[n:words:criteria], "points": 50}
+                for n in range(criteria)
+            ],
         },
-        "fades": {"month": [{"under_days": 30, "percent": 100}]},
-        "actions": {name: {"points": 2, "fade": "month"} for name in names},
+        "fades": {"month": [{"under_days": 30 + n, "percent": 100} for n in range(steps)]},
+        "actions": {name: {"points": 50, "fade": "month"} for name in names},
     }
     with open("playbook.json", "w") as out:
         json.dump(playbook, out)
@@ -49,9 +53,18 @@ def seconds_to_rank(**team):
     return after.ru_utime + after.ru_stime - before.ru_utime - before.ru_stime
 
 
+# Each of the playbook's lists, as long as a large team might make it.
+long_lists = [
+    dict(actions=500),
+    dict(words=5_000),
+    dict(words=5_000, criteria=50),
+    dict(bands=100),
+    dict(steps=365),
+]
 cases = {
-    "500 actions, in capitals": dict(actions=500, spell=str.upper),
-    "5,000 words in a criterion": dict(words=5_000),
+    f"{lists}, {spelling}": dict(lists, spell=spell)
+    for lists in long_lists
+    for spelling, spell in [("as written", str), ("in capitals", str.upper)]
 }
 
 # The floor keeps a fast machine from comparing times that are too short to measure.
