@@ -13,10 +13,13 @@ import ./profile { BadAttribute, Fit }
 // or a role in two.
 pub type Book {
   playbook: Playbook,
+  action_positions: Map<Text, Size>,
   companies: Map<Text, Company> = Map(),
   contacts: Map<Text, Contact> = Map(),
   company_keys_by_domain: Map<Text, Text> = Map(),
 }
+  // The index has the playbook's actions and no others.
+  claim @playbook.is_indexed_by(@action_positions)
   // A company is kept under its own name, so no two have names that match.
   claim every key, company in @companies { name_key(company.name) == key }
   // Every contact and every domain belongs to a company that's listed.
@@ -60,7 +63,7 @@ Refusal is Shown {
 pub fn Book.new(take playbook: Playbook) -> Book {
   claim result.playbook == playbook and result.companies.is_empty()
 
-  Book { playbook }
+  Book { action_positions: playbook.action_positions(), playbook }
 }
 
 // `attributes` has a name and a value for each attribute that the profile asks about. An address
@@ -225,7 +228,8 @@ pub fn Book.record(edit self, date: Date, email: Str, action_name: Str) fails Re
 
   claim identical(self, Book { ..old self, companies: @companies })
 
-  action = @playbook.find_action(action_name) else fail Refusal.unknown_action(action_name)
+  action =
+    @action_positions.get(name_key(action_name)) else fail Refusal.unknown_action(action_name)
   contact = @identify(email)
   edit company = @companies.get(contact.company_key) else panic("a contact's company is listed")
   company.events.push(Event { day: date.day_number(), action, role: contact.role })

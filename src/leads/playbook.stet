@@ -40,10 +40,24 @@ pub fn Playbook.find_action(self, name: Str) -> Size? {
     (result == position) == (unicode.name_key(action.name) == unicode.name_key(name))
   }
 
-  // Most rows spell the name as the playbook does, and that's quicker to find.
-  if @actions.find_where(action => action.name == name) is some(exact) { return exact }
   key = unicode.name_key(name)
   @actions.find_where(action => unicode.name_key(action.name) == key)
+}
+
+// Returns each action's position by its `name_key`, for a caller with many names to find.
+internal fn Playbook.action_positions(self) -> Map<Text, Size> {
+  claim @is_indexed_by(result)
+
+  var positions = Map<Text, Size>()
+  for position, action in @actions { positions[unicode.name_key(action.name)] = position }
+  positions
+}
+
+internal spec fn Playbook.is_indexed_by(self, positions: Map<Text, Size>) -> Bool {
+  (every position, action in @actions { positions.get(unicode.name_key(action.name)) == position })
+    and every key, position in positions {
+      position < @actions.size and unicode.name_key(@actions[position].name) == key
+    }
 }
 
 pub type BadPlaybook = unknown_fade(Text) | repeated_action(Text)
