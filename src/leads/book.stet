@@ -7,19 +7,21 @@ import ./assessment { Assessment }
 import ./forecast { BeyondCalendar }
 import ./interest { Event }
 import ./playbook { Playbook }
-import ./profile { BadAttribute, Fit }
+import ./profile { BadAttribute, Fit, Rubric }
 
 // The maps are keyed by `name_key`, so that case and outer spaces never split a company, a person
 // or a role in two.
 pub type Book {
   playbook: Playbook,
   action_positions: Map<Text, Size>,
+  rubric: Rubric,
   companies: Map<Text, Company> = Map(),
   contacts: Map<Text, Contact> = Map(),
   company_keys_by_domain: Map<Text, Text> = Map(),
 }
-  // The index has the playbook's actions and no others.
+  // What's kept for speed agrees with the playbook.
   claim @playbook.is_indexed_by(@action_positions)
+  claim identical(@rubric, Rubric.new(@playbook.profile))
   // A company is kept under its own name, so no two have names that match.
   claim every key, company in @companies { name_key(company.name) == key }
   // Every contact and every domain belongs to a company that's listed.
@@ -63,7 +65,11 @@ Refusal is Shown {
 pub fn Book.new(take playbook: Playbook) -> Book {
   claim result.playbook == playbook and result.companies.is_empty()
 
-  Book { action_positions: playbook.action_positions(), playbook }
+  Book {
+    action_positions: playbook.action_positions(),
+    rubric: Rubric.new(playbook.profile),
+    playbook,
+  }
 }
 
 // `attributes` has a name and a value for each attribute that the profile asks about. An address
@@ -114,7 +120,7 @@ pub fn Book.add_company(edit self, name: Str, attributes: [(Text, Text)], domain
     if @company_keys_by_domain.has(domain_key) { fail Refusal.shared_domain(domain) }
   }
 
-  fit = @playbook.profile.fit(attributes)
+  fit = @rubric.fit(attributes)
   for at, domain in domains {
     invariant every other: Text {
       @company_keys_by_domain.get(other)

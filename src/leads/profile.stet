@@ -48,16 +48,33 @@ pub fn Profile.fit(self, attributes: [(Text, Text)]) -> Fit fails BadAttribute {
     result.points == max(0, @base + result.matches.sum(met => met.points))
   }
 
+  Rubric.new(self).fit(attributes)
+}
+
+// A profile that's ready for many companies. A criterion may list thousands of words, such as
+// target accounts, so each one's are kept as a set of their `name_key`s.
+internal type Rubric { profile: Profile, word_keys: List<Set<Text>> }
+
+internal fn Rubric.new(take profile: Profile) -> Rubric {
+  word_keys =
+    profile.criteria.map(criterion => Set.of(criterion.one_of.map(word => unicode.name_key(word))))
+  Rubric { profile, word_keys }
+}
+
+internal fn Rubric.fit(self, attributes: [(Text, Text)]) -> Fit fails BadAttribute {
   values = values_by_name(attributes)
   var matches = List<Match>()
-  for criterion in @criteria {
+  for at, criterion in @profile.criteria {
     Criterion { attribute, points, .. } = criterion
     given = values.get(unicode.name_key(attribute)) else fail BadAttribute.missing(attribute)
     value = given else fail BadAttribute.conflicting(attribute)
-    if criterion.is_met_by(value) { matches.push(Match { attribute, value, points }) }
+    if criterion.is_met_by(value, @word_keys[at]) {
+      matches.push(Match { attribute, value, points })
+    }
   }
 
-  Fit { points: max(0, @base + matches.sum(met => met.points)), base: @base, matches }
+  base = @profile.base
+  Fit { points: max(0, base + matches.sum(met => met.points)), base, matches }
 }
 
 // A name with different values has none, which only matters if the profile asks for it.
@@ -71,13 +88,9 @@ fn values_by_name(attributes: [(Text, Text)]) -> Map<Text, Text?> {
   values
 }
 
-fn Criterion.is_met_by(self, value: Str) -> Bool {
+fn Criterion.is_met_by(self, value: Str, word_keys: Set<Text>) -> Bool {
   if value.is_empty() { return false }
-  if not @one_of.is_empty() {
-    key = unicode.name_key(value)
-    return @one_of.any(word => unicode.name_key(word) == key)
-  }
-
+  if not @one_of.is_empty() { return word_keys.has(unicode.name_key(value)) }
   number = value.to_int() else fail BadAttribute.not_a_number(@attribute, value)
   (@at_least else number) <= number <= (@at_most else number)
 }
