@@ -10,6 +10,18 @@
   colleagues who open one newsletter don't outrank a request for a demo.
 - **Is "the day it will drop" the same as "the day it will go cold"?** Both are given: the first day
   in any lower band, and the first day in the lowest.
+- **Should a contact who's added late take their earlier activity with them?** Not here. In the
+  library, a consultant's demo request stays with their domain's company, and has no role, even once
+  they're added as another company's contact. The library could move it, or refuse the contact. The
+  command reads contacts first, so this can't happen there.
+- **Are two identical rows of activity one occurrence or two?** Two, since rows have no time or id.
+  So exports that overlap count twice with no warning, up to each cap: pasting the demo's activity
+  twice takes Birch Labs from warm to hot. An `id` column would tell them apart.
+- **May the bonus for roles outlast the activity that earned it?** Here it may, since it has its own
+  fade table. With a slow one, three emails opened five weeks ago can be all of a company's score.
+  It could end when that activity has faded to nothing.
+- **May points last for ever?** Not here. If one company wouldn't go cold by 9999-12-31, the whole
+  ranking is refused, and the message doesn't name it. It could be listed with no cold date.
 
 ## Rules that must always hold
 1. No amount of activity lifts a company past the ceiling set by its fit.
@@ -26,12 +38,10 @@
   whatever its case. A letter with an accent comes after z.
 - Companies, addresses, roles, actions, columns and a profile's words match whatever their case and
   outer spaces. Nothing looser matches: "Acme Inc" isn't "Acme", "CFO" isn't "Finance", and
-  eu.acme.example isn't acme.example.
+  eu.acme.example isn't acme.example. Case is Unicode's, so ß matches ss, even in a domain.
 - A contact's own company comes before their domain, even in a later row of theirs whose company is
   blank. A domain belongs to one company.
-- A cell with several addresses is matched by none of their domains, so it's unmatched.
-- In the library, activity is credited when it's recorded, so a contact who's added later doesn't
-  change it.
+- A cell with several addresses isn't split, and is matched by none of their domains.
 - A contact who names an unlisted company, one address with two companies or roles, a company that's
   listed twice and an unknown action are always refused, even with `--skip-unmatched`. Rows are
   taken in order, so one that was skipped isn't compared with later ones. To ignore an action, give
@@ -39,14 +49,13 @@
 - A playbook can't have two actions whose names match. `from_json` refuses one. In code it panics, as
   bad bands or fades do, and `Actions.of` returns none instead.
 - A blank role, and an action with 0 points, earn no bonus for roles.
-- The most recently active role is the one that earns no bonus. The bonus has its own fade table, so
-  a slow one can outlast the activity that earned it.
-- Two identical rows of activity are two occurrences. A row of empty cells is passed over.
+- The most recently active role is the one that earns no bonus.
+- A row of empty cells is passed over.
 - Activity dated after the day being scored is in neither the score nor the forecast, and the
   command says how much of it there is in the whole folder.
 - A blank attribute meets no criterion. A missing column, or text where the profile needs a whole
   number, is refused. So is a column that's there twice, and an attribute of the profile's that's
   passed to `add_company` with two different values.
 - A contribution of 0 isn't listed, and nor is a repeat that has faded to nothing.
-- A cold company has no drop date. If a company wouldn't go cold by 9999-12-31, the call is refused.
+- A cold company has no drop date.
 - Points and thresholds in a playbook are at most 1,000,000, so that no sum can overflow.
