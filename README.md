@@ -79,10 +79,13 @@ Of each lead that `rank` or `lead` returns:
   that many times its points.
 
 Of a Book:
-- `rank` lists each company once: by score, then by fit, then by interest, and then by name.
+- `rank` lists each company once: by score, then by fit, then by interest, and then by name, whatever
+  its case.
 - An activity that's accepted is added once, with its date, action and role, to the company that its
-  address belongs to. That's the contact's company, or else the domain's. No other company changes.
+  address belongs to at that time. That's the contact's company, or else the domain's. No other
+  company changes. Adding a contact later doesn't move it, so add contacts first.
 - An activity is refused only if its action is unknown or its address belongs to no company.
+- A contact is never refused as unmatched if their address belongs to a company.
 - A company or a contact is kept as it was given, and never takes a domain or a contact from another
   company.
 - A company, a contact or an activity that's refused leaves the Book as it was.
@@ -112,8 +115,11 @@ Generated cases are compared with three separate models:
 - The profile: which criteria a company meets, and so its fit.
 
 Other tests cover:
+- That a cell with several addresses never credits one company with another's people, and that an
+  attribute with two values is refused.
 - Reading the files, and what the command prints, including that the printed numbers add up.
 - That a forecast is refused only if it would be after the year 9999.
 - That a new project can add the library, and run the example above.
 - Size: a script ranks 50,000 companies with a million activities, which takes about 2 seconds and
-  200 MB.
+  200 MB. Another checks that long lists in the playbook, such as 500 actions or 5,000 words, take
+  at most a few times as long as short ones.
