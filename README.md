@@ -79,8 +79,8 @@ Of each lead that `rank` or `lead` returns:
   that many times its points.
 
 Of a Book:
-- `rank` lists each company once: by score, then by fit, then by interest, and then by name, whatever
-  its case.
+- `rank` lists each company once: by score, then by fit, then by interest, and then by name,
+  whatever its case.
 - An activity that's accepted is added once, with its date, action and role, to the company that its
   address belongs to at that time. That's the contact's company, or else the domain's. No other
   company changes. Adding a contact later doesn't move it, so add contacts first.

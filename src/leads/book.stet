@@ -122,6 +122,7 @@ pub fn Book.add_company(edit self, name: Str, attributes: [(Text, Text)], domain
 
   fit = @rubric.fit(attributes)
   for at, domain in domains {
+    // The domains so far are this company's, and every other keeps its owner.
     invariant every other: Text {
       @company_keys_by_domain.get(other)
         == if domains[..at].any(done => name_key(done) == other) {
