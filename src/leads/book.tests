@@ -132,3 +132,47 @@ test "a cell with two addresses isn't credited to the last one's company" {
   expect book.add_contact(both, "") fails Refusal.unmatched(both)
   expect "{Refusal.unmatched(both)}" == "\"{both}\" isn't a single address"
 }
+
+fn acme_and_birch() -> Book {
+  var book = Book.new(demo_playbook())
+  software: List<(Text, Text)> = [("industry", "Software"), ("employees", "200"), ("country", "US")]
+  book.add_company("Acme", software, ["acme.example"])
+  book.add_company("Birch", software, ["birch.example"])
+  book.add_contact("ann@acme.example", "Acme", "Finance")
+  book
+}
+
+fn reasons(book: Book, company: Str) -> List<Text> {
+  book.lead(company, today).assessment.contributions.map(part => match part.reason {
+    :action(repeats) => "{repeats.name} {part.points}"
+    :roles(roles) => "{roles.names.size} roles {part.points}"
+    :fit_ceiling => "fit ceiling {part.points}"
+  })
+}
+
+test "a contact who's added late takes their activity to their company" {
+  var book = acme_and_birch()
+  book.record(today, "ann@acme.example", "webinar")
+  book.record(today, "kim@birch.example", "demo request")
+  book.add_contact("kim@birch.example", "Acme", "Engineering")
+  expect scores(book) == ["Acme 65", "Birch 0"]
+  expect book.rank(today).map(lead => lead.assessment.band) == ["hot", "cold"]
+  expect reasons(book, "Acme") == ["demo request 40", "webinar 15", "2 roles 10"]
+  expect book.lead("Acme", today).assessment.decline == assessment.Decline {
+    drops_on: Date { ..today, day: 20 },
+    drops_to: "warm",
+    cold_on: Date { ..today, month: 3, day: 7 },
+  }
+}
+
+test "a contact who's added late gives their role to what they did, once" {
+  var book = acme_and_birch()
+  book.record(today, "ann@acme.example", "webinar")
+  book.record(today, "raj@acme.example", "webinar")
+  expect scores(book) == ["Acme 30", "Birch 0"]
+  for _ in 0..2 {
+    book.add_contact(" RAJ@acme.example ", "", "Engineering")
+    expect scores(book) == ["Acme 40", "Birch 0"]
+    expect reasons(book, "Acme") == ["webinar 30", "2 roles 10"]
+  }
+}
