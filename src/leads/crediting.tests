@@ -88,10 +88,17 @@ fn make_call(edit book: Book, call: Call, spelling: Spelling) -> Text {
 data Listed { firm: Firm, domain: Domain? }
 data Member { address: Address, firm: Firm, role: Role? }
 data Credit { firm: Firm, role: Role?, deed: Deed }
-data Model { listed: List<Listed> = [], members: List<Member> = [], credits: List<Credit> = [] }
+data Model { listed: List<Listed> = [], members: List<Member> = [], deeds: List<Deed> = [] }
 
 fn Model.owner(self, domain: Domain) -> Firm? {
   @listed.first_where(each => each.domain == domain)?.firm
+}
+
+// This goes by the contacts as they are now, and not as they were when the deed was recorded.
+fn Model.credit(self, deed: Deed) -> Credit? {
+  member = @members.first_where(known => known.address == deed.address)
+  firm = member?.firm else try @owner(deed.address.domain)
+  Credit { firm, role: member?.role, deed }
 }
 
 fn Model.make_call(edit self, call: Call) -> Text {
@@ -113,9 +120,8 @@ fn Model.make_call(edit self, call: Call) -> Text {
       @members.push(member)
     }
     :activity(deed) => {
-      member = @members.first_where(known => known.address == deed.address)
-      firm = member?.firm else @owner(deed.address.domain) else return "unmatched"
-      @credits.push(Credit { firm, role: member?.role, deed })
+      if @credit(deed) is none { return "unmatched" }
+      @deeds.push(deed)
     }
   }
 
@@ -125,8 +131,9 @@ fn Model.make_call(edit self, call: Call) -> Text {
 // Returns each company's name, fit, interest and score, from the first to call.
 fn Model.standings(self) -> List<(Text, Int, Int, Int)> {
   var rows = List<(Text, Int, Int, Int)>()
+  credits = @deeds.filter_map(deed => @credit(deed))
   for Listed { firm, .. } in @listed {
-    own = @credits.filter(credit => credit.firm == firm and not credit.deed.is_tomorrow)
+    own = credits.filter(credit => credit.firm == firm and not credit.deed.is_tomorrow)
     roles = Role.all.count(role => own.any(credit => credit.role == role))
     interest = own.sum(credit => credit.deed.kind.points) + max(roles - 1, 0) * role_points
     rows.push((firm.name, firm.fit, interest, min(interest, firm.fit)))
@@ -147,10 +154,35 @@ test "each activity counts toward its own company, or is refused" (calls: List<(
   for (call, spelling) in calls {
     expect make_call(edit book, call, spelling) == model.make_call(call)
     expect standings(book) == model.standings()
-    expect book.count_after(today) == model.credits.count(credit => credit.deed.is_tomorrow)
+    expect book.count_after(today) == model.deeds.count(deed => deed.is_tomorrow)
   }
 
   for lead in book.rank(today) { expect book.lead(lead.company, today) == lead }
+}
+
+// Each firm has the domain that's at its own position.
+fn book_of_firms() -> Book {
+  var book = empty_book()
+  for firm in Firm.all {
+    book.add_company(firm.name, [("id", firm.name)], [Domain.all[Int(firm)].text])
+  }
+
+  book
+}
+
+test "the leads are the same whenever each contact is added" (calls: List<(Call, Spelling)>) {
+  var book = book_of_firms(), accepted = List<Call>()
+  for (call, spelling) in calls {
+    if make_call(edit book, call, spelling) == "ok" { accepted.push(call) }
+  }
+
+  contacts = accepted.filter(call => call is :contact(_, _, _))
+  activity = accepted.filter(call => call is :activity(_))
+  for order in [contacts + activity, activity + contacts] {
+    var reordered = book_of_firms()
+    for call in order { expect make_call(edit reordered, call, :plain) == "ok" }
+    for day in [today, Date { ..today, day: 7 }] { expect reordered.rank(day) == book.rank(day) }
+  }
 }
 
 table Joint | text: Str {
@@ -166,11 +198,7 @@ test "however many people are in a cell, no company gains from another's" (
   others: List<(Joint, Address)>,
   as_contact: Bool,
 ) {
-  var book = empty_book(), cell = first.email()
-  for firm in Firm.all {
-    book.add_company(firm.name, [("id", firm.name)], [Domain.all[Int(firm)].text])
-  }
-
+  var book = book_of_firms(), cell = first.email()
   for (joint, address) in others { cell.add("{joint.text}{address.email()}") }
   {
     if as_contact { book.add_contact(cell, "") }
