@@ -10,10 +10,6 @@
   colleagues who open one newsletter don't outrank a request for a demo.
 - **Is "the day it will drop" the same as "the day it will go cold"?** Both are given: the first day
   in any lower band, and the first day in the lowest.
-- **Should a contact who's added late take their earlier activity with them?** Not here. In the
-  library, a consultant's demo request stays with their domain's company, and has no role, even once
-  they're added as another company's contact. The library could move it, or refuse the contact. The
-  command reads contacts first, so this can't happen there.
 - **Are two identical rows of activity one occurrence or two?** Two, since rows have no time or id.
   So exports that overlap count twice with no warning, up to each cap: pasting the demo's activity
   twice takes Birch Labs from warm to hot. An `id` column would tell them apart.
@@ -32,6 +28,9 @@
 5. Repeating an action earns no more than its cap allows.
 6. Colleagues' activity counts toward their own company and no other, and none of it is left out
    without my being told.
+7. The same accepted contacts and activities give the same leads, whether each contact was added
+   before or after their activity.
+8. A contact or an activity that's refused changes nothing.
 
 ## Other rules that a user would notice
 - Equal scores are ranked by fit, then by the interest that the ceiling hides, and then by name,

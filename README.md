@@ -61,6 +61,9 @@ Add it to a Stet program with `stet add PATH/src/leads sales/leads`. It reads no
     book.record(today, "ann@acme.example", "demo request")
     for lead in book.rank(today) { Console.print("{lead.company} is {lead.assessment.band}") }
 
+A contact may be added after their activity. It then counts toward their company, with their role,
+as if they'd been added first. Activity that was refused as unmatched has to be recorded again.
+
 [demo/example.stet](demo/example.stet) is a whole program. [leads.stet](src/leads/leads.stet) lists
 the types, and [sheets.stet](src/leads/sheets.stet) fills a Book from CSV text.
 
@@ -81,9 +84,10 @@ Of each lead that `rank` or `lead` returns:
 Of a Book:
 - `rank` lists each company once: by score, then by fit, then by interest, and then by name,
   whatever its case.
-- An activity that's accepted is added once, with its date, action and role, to the company that its
-  address belongs to at that time. That's the contact's company, or else the domain's. No other
-  company changes. Adding a contact later doesn't move it, so add contacts first.
+- An activity that's accepted is added once, with its date and action, to its own address and no
+  other. Adding a contact neither loses nor doubles any address's activity.
+- A company's activity is that of the addresses that belong to it now, each with the role that it
+  has now. An address belongs to its contact's company, or else to its domain's.
 - An activity is refused only if its action is unknown or its address belongs to no company.
 - A contact is never refused as unmatched if their address belongs to a company.
 - A company or a contact is kept as it was given, and never takes a domain or a contact from another
@@ -115,6 +119,8 @@ Generated cases are compared with three separate models:
 - The profile: which criteria a company meets, and so its fit.
 
 Other tests cover:
+- That the leads are the same in every detail, whenever each contact is added. Only which activity
+  a company has is proved, and not that its order makes no difference.
 - That a cell with several addresses never credits one company with another's people, and that an
   attribute with two values is refused.
 - Reading the files, and what the command prints, including that the printed numbers add up.

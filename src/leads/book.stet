@@ -1,7 +1,7 @@
-// A Book takes companies, then their contacts, then what those contacts did, and ranks the
+// A Book takes companies, and then their contacts and what people did, in any order. It ranks the
 // companies on any day.
 import json { Json }
-import time { Date }
+import time { Date, DayNumber }
 import unicode { name_key }
 import ./assessment { Assessment }
 import ./forecast { BeyondCalendar }
@@ -10,7 +10,7 @@ import ./playbook { Playbook }
 import ./profile { BadAttribute, Fit, Rubric }
 
 // The maps are keyed by `name_key`, so that case and outer spaces never split a company, a person
-// or a role in two.
+// or a role in two. An `address` is the key of an `email`.
 pub type Book {
   playbook: Playbook,
   action_positions: Map<Text, Size>,
@@ -27,9 +27,16 @@ pub type Book {
   // Every contact and every domain belongs to a company that's listed.
   claim every _, contact in @contacts { @companies.has(contact.company_key) }
   claim every _, company_key in @company_keys_by_domain { @companies.has(company_key) }
+  // What someone did is only ever kept by the company that they belong to now.
+  claim every key, company in @companies {
+    every address, _ in company.deeds_by_address { @owner(address) == key }
+  }
 
-type Company { name: Text, fit: Fit, events: List<Event> = [] }
+type Company { name: Text, fit: Fit, deeds_by_address: Map<Text, List<Deed>> = Map() }
 type Contact { company_key: Text, role: Text? }
+
+// A deed has no role, since that may only be learned later. `action` is a position in the playbook.
+type Deed { day: DayNumber, action: Size }
 
 pub data Lead is Json { company: Text, fit: Fit, assessment: Assessment }
 
@@ -90,7 +97,7 @@ pub fn Book.add_company(edit self, name: Str, attributes: [(Text, Text)], domain
       and @companies.get(name_key(name)) is some(added)
       and added.name == unicode.trim(name)
       and added.fit == @playbook.profile.fit(attributes)
-      and added.events.is_empty()
+      and added.deeds_by_address.is_empty()
   }
 
   // It gets its own domains, and takes none from another company.
@@ -145,9 +152,10 @@ fn is_bare_domain(text: Str) -> Bool {
 
 // If the company is blank, it's the one that the contact has already, or else their domain's. A
 // blank role is unknown, and earns no bonus. Adding the very same contact again does nothing.
+// Activity that's already recorded for them counts as if they'd been added first.
 pub fn Book.add_contact(edit self, email: Str, company: Str, role: Str = "") fails Refusal {
   spec owner = if name_key(company).is_empty() {
-    (old self).owner(email)
+    (old self).owner(name_key(email))
   } else {
     name_key(company)
   }
@@ -158,7 +166,7 @@ pub fn Book.add_contact(edit self, email: Str, company: Str, role: Str = "") fai
   }
 
   // This is the one refusal that can be skipped, so it's never given for someone who has a company.
-  claim if fails :unmatched(_) { (old self).owner(email) is none }
+  claim if fails :unmatched(_) { (old self).owner(name_key(email)) is none }
 
   claim if fails { identical(self, old self) }
 
@@ -175,90 +183,126 @@ pub fn Book.add_contact(edit self, email: Str, company: Str, role: Str = "") fai
     @contacts.get(key) == before or (key == name_key(email) and before is none)
   }
 
-  claim identical(self, Book { ..old self, contacts: @contacts })
+  // No activity is lost, doubled or given to another person.
+  claim every address: Text { @deeds_of(address) == (old self).deeds_of(address) }
+  claim @has_companies_of(old self)
+  claim identical(self, Book { ..old self, contacts: @contacts, companies: @companies })
 
-  key = name_key(email)
-  if key.is_empty() { fail Refusal.blank_email }
+  address = name_key(email)
+  if address.is_empty() { fail Refusal.blank_email }
+  former_key: Text? = @find_owner(address)
   var company_key = name_key(company)
-  if company_key.is_empty() { company_key = @identify(email).company_key }
+  if company_key.is_empty() { company_key = former_key else fail Refusal.unmatched(email) }
   if not @companies.has(company_key) { fail Refusal.unknown_company(company) }
   role_key = name_key(role)
   contact = Contact { company_key, role: if role_key.is_empty() { none } else { role_key } }
-  if @contacts.get(key) is some(known) and known != contact {
+  if @contacts.get(address) is some(known) and known != contact {
     fail Refusal.conflicting_contact(email)
   }
 
-  @contacts[key] = contact
+  @contacts[address] = contact
+  if former_key is some(former) and former != company_key {
+    if @companies[former].deeds_by_address.swap_remove(address) is some(deeds) {
+      @companies[company_key].deeds_by_address[address] = deeds
+    }
+  }
 }
 
-// Someone who isn't a contact has their domain's company, and no role.
-fn Book.identify(self, email: Str) -> Contact {
-  claim fails == (@owner(email) is none)
-  claim if succeeds {
-    @owner(email) == result.company_key and @role_of(email) == result.role
-  }
+// Returns the key of the contact's company, or for someone who isn't a contact, their domain's.
+fn Book.find_owner(self, address: Str) -> Str? {
+  claim result == @owner(address)
 
-  address = name_key(email)
-  if @contacts.get(address) is some(known) { return known }
+  if @contacts.get(address) is some(known) { return known.company_key }
 
   // No listed domain has an @, so a cell with several addresses matches none of their companies.
-  (_, some(domain)) = address.cut('@') else fail Refusal.unmatched(email)
-  company_key = @company_keys_by_domain.get(domain) else fail Refusal.unmatched(email)
-  Contact { company_key, role: none }
+  (_, domain) = address.cut('@')
+  @company_keys_by_domain.get(try domain)
 }
 
-// Credits an action to the contact's company. Someone who isn't a contact yet is matched by their
-// domain, with no role, so add the contacts first. Activity may be recorded in any order.
+// Credits an action to the contact's company. Someone who isn't a contact is matched by their
+// domain, with no role, until they become one. Activity may be recorded in any order.
 pub fn Book.record(edit self, date: Date, email: Str, action_name: Str) fails Refusal {
   spec action_at = (old @playbook).find_action(action_name)
-  spec owner = (old self).owner(email)
+  spec owner = (old self).owner(name_key(email))
 
   // Activity is refused only for an unknown action or an address that belongs to no company.
   claim succeeds == (action_at is not none and owner is not none)
   claim (fails :unmatched(_)) == (action_at is not none and owner is none)
   claim if fails { identical(self, old self) }
 
-  // Otherwise its own company gains that one event.
-  claim if succeeds and owner is some(key) and action_at is some(action) {
-    (old @companies).get(key) is some(before)
-      and @companies.get(key) is some(after)
-      and after.name == before.name
-      and after.fit == before.fit
-      and after.events
-        == before.events + [Event { day: date.day_number(), action, role: @role_of(email) }]
+  // Otherwise its own address gains that one deed.
+  claim if succeeds and action_at is some(action) {
+    @deeds_of(name_key(email))
+      == (old self).deeds_of(name_key(email)) + [Deed { day: date.day_number(), action }]
   }
 
   // Nothing else changes.
   claim every other: Text {
+    other == name_key(email) or @deeds_of(other) == (old self).deeds_of(other)
+  }
+
+  claim every other: Text {
     owner == other or @companies.get(other) == (old @companies).get(other)
   }
 
+  claim @has_companies_of(old self)
   claim identical(self, Book { ..old self, companies: @companies })
 
   action =
     @action_positions.get(name_key(action_name)) else fail Refusal.unknown_action(action_name)
-  contact = @identify(email)
-  edit company = @companies.get(contact.company_key) else panic("a contact's company is listed")
-  company.events.push(Event { day: date.day_number(), action, role: contact.role })
+  address = name_key(email)
+  company_key = @find_owner(address) else fail Refusal.unmatched(email)
+  edit company = @companies.get(company_key) else panic("a contact's company is listed")
+  company.deeds_by_address.get_or_insert(address, []).push(Deed { day: date.day_number(), action })
 }
 
 // The key of the company that an address belongs to. A contact's own comes before their domain's.
-spec fn Book.owner(self, email: Str) -> Text? {
-  if @contacts.get(name_key(email)) is some(contact) {
-    contact.company_key
-  } else {
-    @domain_owner(email)
-  }
+spec fn Book.owner(self, address: Str) -> Text? {
+  if @contacts.get(address) is some(contact) { contact.company_key } else { @domain_owner(address) }
 }
 
 // The key of the company that has the domain after the address's first @.
-spec fn Book.domain_owner(self, email: Str) -> Text? {
-  address = name_key(email)
+spec fn Book.domain_owner(self, address: Str) -> Text? {
   if address.cut('@').1 is some(domain) { @company_keys_by_domain.get(domain) } else { none }
 }
 
-spec fn Book.role_of(self, email: Str) -> Text? {
-  if @contacts.get(name_key(email)) is some(contact) { contact.role } else { none }
+spec fn Book.role_of(self, address: Str) -> Text? {
+  if @contacts.get(address) is some(contact) { contact.role } else { none }
+}
+
+// All that's been recorded for an address.
+spec fn Book.deeds_of(self, address: Str) -> [Deed] {
+  key = @owner(address) else return []
+  company = @companies.get(key) else return []
+  company.deeds_by_address.get(address) else []
+}
+
+// Says that the two books list the same companies, with the same names and fits.
+spec fn Book.has_companies_of(self, other: Book) -> Bool {
+  every key: Text {
+    @companies.get(key)?.name == other.companies.get(key)?.name
+      and @companies.get(key)?.fit == other.companies.get(key)?.fit
+  }
+}
+
+// Returns what a company's people did, each with the role that they have now.
+fn Book.events_of(self, company: Company) -> List<Event> {
+  claim result
+    == company.deeds_by_address.entry_list().flat_map(person => person.value.map(deed => Event {
+      day: deed.day,
+      action: deed.action,
+      role: @role_of(person.key),
+    }))
+
+  var events = List<Event>()
+  for address, deeds in company.deeds_by_address {
+    role = @contacts.get(address)?.role
+    for deed in deeds {
+      events.push(Event { day: deed.day, action: deed.action, role })
+    }
+  }
+
+  events
 }
 
 pub fn Book.lead(self, company: Str, today: Date) -> Lead fails Refusal | BeyondCalendar {
@@ -269,7 +313,7 @@ pub fn Book.lead(self, company: Str, today: Date) -> Lead fails Refusal | Beyond
   }
 
   found = @companies.get(name_key(company)) else fail Refusal.unknown_company(company)
-  found.lead(@playbook, today)
+  @lead_of(found, today)
 }
 
 // Returns every company, in the order to call them: by score, then by fit, then by the interest
@@ -284,7 +328,10 @@ pub fn Book.rank(self, today: Date) -> List<Lead> fails BeyondCalendar {
   claim if fails {
     any _, company in @companies {
       assessment.assess(
-        @playbook, company.fit.points, company.events, today,
+        @playbook,
+        company.fit.points,
+        @events_of(company),
+        today,
       ) fails BeyondCalendar {}
     }
   }
@@ -306,7 +353,7 @@ pub fn Book.rank(self, today: Date) -> List<Lead> fails BeyondCalendar {
   }
 
   var leads = List<Lead>()
-  for _, company in @companies { leads.push(company.lead(@playbook, today)) }
+  for _, company in @companies { leads.push(@lead_of(company, today)) }
   leads.sort_by(
     lead => (
       -lead.assessment.score,
@@ -320,12 +367,17 @@ pub fn Book.rank(self, today: Date) -> List<Lead> fails BeyondCalendar {
 
 // Returns how many activities are dated after `today`, and so are left out of that day's leads.
 pub fn Book.count_after(self, today: Date) -> Int {
-  claim result == @companies.values()
-    .sum(company => company.events.count(event => event.day > today.day_number()))
+  claim result == @companies.values().sum(
+    company => company.deeds_by_address.values()
+      .sum(deeds => deeds.count(deed => deed.day > today.day_number()))
+  )
 
   day = today.day_number()
   var count = 0
-  for _, company in @companies { count += company.events.count(event => event.day > day) }
+  for _, company in @companies {
+    for _, deeds in company.deeds_by_address { count += deeds.count(deed => deed.day > day) }
+  }
+
   count
 }
 
@@ -347,7 +399,7 @@ pub proof fn a_leads_forecast_comes_true(
   require book.is_lead_on(today, before), book.is_lead_on(later, after)
   require before.company == after.company, today.day_number() <= later.day_number()
   require book.companies.get(name_key(before.company)) is some(company)
-    and every event in company.events {
+    and every event in book.events_of(company) {
       event.day <= today.day_number() or event.day > later.day_number()
     }
 
@@ -361,7 +413,11 @@ pub proof fn a_leads_forecast_comes_true(
 
   if book.companies.get(name_key(before.company)) is some(company) {
     assessment.the_forecast_comes_true(
-      book.playbook, company.fit.points, company.events, today, later,
+      book.playbook,
+      company.fit.points,
+      book.events_of(company),
+      today,
+      later,
     )
   }
 }
@@ -369,16 +425,16 @@ pub proof fn a_leads_forecast_comes_true(
 // Says that a lead is the assessment, on `today`, of the fit and the activity of the company that
 // it names. So all that's proved of `assess` holds for it.
 spec fn Book.is_lead_on(self, today: Date, lead: Lead) -> Bool {
-  @companies.get(name_key(lead.company)) is some(company)
-    and company.has_lead(@playbook, today, lead)
+  @companies.get(name_key(lead.company)) is some(company) and @is_lead_of(company, today, lead)
 }
 
 // The `if` alone would also be true of a call of `assess` that doesn't return.
-spec fn Company.has_lead(self, playbook: Playbook, today: Date, lead: Lead) -> Bool {
-  lead.company == @name
-    and lead.fit == @fit
-    and assessment.assess(playbook, @fit.points, @events, today) returns _
-    and if assessment.assess(playbook, @fit.points, @events, today) returns standing {
+spec fn Book.is_lead_of(self, company: Company, today: Date, lead: Lead) -> Bool {
+  events = @events_of(company)
+  lead.company == company.name
+    and lead.fit == company.fit
+    and assessment.assess(@playbook, company.fit.points, events, today) returns _
+    and if assessment.assess(@playbook, company.fit.points, events, today) returns standing {
       lead.assessment == standing
     }
 }
@@ -393,12 +449,12 @@ spec fn comes_before(a: Lead, b: Lead) -> Bool {
   name_key(a.company) < name_key(b.company)
 }
 
-fn Company.lead(self, playbook: Playbook, today: Date) -> Lead {
-  claim if succeeds { is_sound(result) and @has_lead(playbook, today, result) }
+fn Book.lead_of(self, company: Company, today: Date) -> Lead {
+  claim if succeeds { is_sound(result) and @is_lead_of(company, today, result) }
 
   Lead {
-    company: @name,
-    fit: @fit,
-    assessment: assessment.assess(playbook, @fit.points, @events, today),
+    company: company.name,
+    fit: company.fit,
+    assessment: assessment.assess(@playbook, company.fit.points, @events_of(company), today),
   }
 }

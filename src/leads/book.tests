@@ -176,3 +176,27 @@ test "a contact who's added late gives their role to what they did, once" {
     expect reasons(book, "Acme") == ["webinar 30", "2 roles 10"]
   }
 }
+
+test "only an accepted contact's own activity moves" {
+  var book = acme_and_birch()
+  book.record(today, "ann@acme.example", "demo request")
+  book.record(today, "kim@birch.example", "demo request")
+  book.record(today, "lee@birch.example", "webinar")
+  expect scores(book) == ["Birch 55", "Acme 40"]
+  expect book.add_contact("kim@birch.example", "Nowhere") fails Refusal.unknown_company("Nowhere")
+  expect scores(book) == ["Birch 55", "Acme 40"]
+
+  book.add_contact("kim@birch.example", "Acme", "Engineering")
+  expect scores(book) == ["Acme 50", "Birch 15"]
+  expect reasons(book, "Acme") == ["demo request 40", "2 roles 10"]
+  expect book.lead("Acme", today).assessment.contributions[0].reason is :action(repeats)
+    and (repeats.counted, repeats.over_cap) == (1, 1)
+}
+
+test "activity that was refused isn't brought back by its contact" {
+  var book = acme_and_birch()
+  pat = "pat@mail.example"
+  expect book.record(today, pat, "webinar") fails Refusal.unmatched(pat)
+  book.add_contact(pat, "Acme")
+  expect scores(book) == ["Acme 0", "Birch 0"]
+}

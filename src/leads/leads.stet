@@ -1,7 +1,7 @@
 // Bands sales prospects by company fit and fading interest.
 //
-// Make a Book from a Playbook. Add the companies, then their contacts, then what they did, by hand
-// or with leads/sheets. `book.rank(today)` then returns a Lead for each company.
+// Make a Book from a Playbook. Add the companies, and then their contacts and what people did, by
+// hand or with leads/sheets. `book.rank(today)` then returns a Lead for each company.
 
 pub module
 
