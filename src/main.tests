@@ -147,3 +147,51 @@ test "both commands can print JSON" with scenarios {
     expect every_lead.contains(`{"type":"roles","names":["operations","finance","engineering"]}`)
   })
 }
+
+test "an export that's pasted twice counts once, with one warning" with scenarios {
+  with_demo(() => {
+    var rows = ""
+    for at, row in activity_csv.trim().lines()[1..] { rows.add("{row},a{at + 1}\n") }
+    write_file("demo/activity.csv", "date,email,action,activity_id\n{rows}")
+    expect run_command("rank demo --on 2027-01-06") == CommandResult { stdout: demo_ranking }
+
+    write_file("demo/activity.csv", "date,email,action,activity_id\n{rows}{rows}")
+    expect run_command("rank demo --on 2027-01-06") == CommandResult {
+      stdout: demo_ranking,
+      stderr: "lead-bands: left out 18 repeated activities\n",
+    }
+  })
+}
+
+// Replaces the demo's activity with a webinar for each email and id.
+fn write_webinars(rows: [(Str, Str)]) {
+  lines = rows.map(((email, id)) => "2027-01-06,{email},webinar,{id}\n")
+  write_file("demo/activity.csv", "date,email,action,activity_id\n" + lines.join(""))
+}
+
+test "an id's case matters and its outer spaces don't, and a blank one is none" with scenarios {
+  with_demo(() => {
+    dee: Str = "dee@dunmore.example"
+    write_webinars([(dee, "x1"), (dee, " x1 "), (dee, "X1"), (dee, ""), (dee, "")])
+    ranked = run_command("rank demo --on 2027-01-06")
+    expect ranked.stdout.contains("\nDunmore Systems  hot      60  ")
+    expect ranked.stderr == "lead-bands: left out 1 repeated activity\n" and ranked.exit_code == 0
+  })
+}
+
+test "one id on two activities is refused, unless the first was skipped" with scenarios {
+  with_demo(() => {
+    write_webinars([("dee@dunmore.example", "x1"), ("who@nowhere.example", "x1")])
+    expect run_command("rank demo --on 2027-01-06 --skip-unmatched") == CommandResult {
+      exit_code: 1,
+      stderr: "lead-bands: activity.csv: line 3: "
+        + "the id \"x1\" is used already, with another date, address or action\n",
+    }
+
+    write_webinars([("who@nowhere.example", "x1"), ("dee@dunmore.example", "x1")])
+    ranked = run_command("rank demo --on 2027-01-06 --skip-unmatched")
+    expect ranked.stdout.contains("\nDunmore Systems  cool     15  ") and ranked.exit_code == 0
+    expect ranked.stderr
+      == "lead-bands: skipped activity.csv: line 2: \"who@nowhere.example\" belongs to no company\n"
+  })
+}
