@@ -78,6 +78,38 @@ test "each row of activity is credited, or reported with its line" (rows: List<R
     == 15 * rows.count(row => row is :credited | :noted)
 }
 
+type Person = ann | bo
+
+// Something that happened once, and whether each of three exports has it.
+data Happening { person: Person, is_tomorrow: Bool, is_exported: [Bool; 3] }
+
+fn Happening.row(self) -> Text {
+  "2027-01-0{if @is_tomorrow { 7 } else { 6 }},{@person.name}@acme.example,webinar"
+}
+
+test "however exports overlap, each activity counts once" (happenings: List<Happening>) {
+  var once = "date,email,action\n", pasted = "date,email,action, Activity_ID\n"
+  for happening in happenings {
+    if happening.is_exported.has(true) { once.add("{happening.row()}\n") }
+  }
+
+  // The exports differ in their case, and in the spaces around an id.
+  for batch, space in ["", " ", "\u{a0}"] {
+    for number, happening in happenings {
+      row = if batch == 1 { happening.row().upper_ascii() } else { happening.row() }
+      if happening.is_exported[batch] { pasted.add("{row},{space}a{number}{space}\n") }
+    }
+  }
+
+  var expected = acme_book(), book = acme_book()
+  expect add_activity(edit expected, once).is_empty() and add_activity(edit book, pasted).is_empty()
+  for day in [6, 7] {
+    date = time.Date { year: 2027, month: 1, day }
+    expect book.rank(date) == expected.rank(date)
+    expect book.count_after(date) == expected.count_after(date)
+  }
+}
+
 test "a row with only some of its cells isn't taken for a cleared one" {
   expect refusal_of("date,email,action\n,a@acme.example,webinar")
     == `line 2: "" isn't a date like 2027-01-31`
