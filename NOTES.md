@@ -10,9 +10,6 @@
   colleagues who open one newsletter don't outrank a request for a demo.
 - **Is "the day it will drop" the same as "the day it will go cold"?** Both are given: the first day
   in any lower band, and the first day in the lowest.
-- **Are two identical rows of activity one occurrence or two?** Two, since rows have no time or id.
-  So exports that overlap count twice with no warning, up to each cap: pasting the demo's activity
-  twice takes Birch Labs from warm to hot. An `id` column would tell them apart.
 - **May the bonus for roles outlast the activity that earned it?** Here it may, since it has its own
   fade table. With a slow one, three emails opened five weeks ago can be all of a company's score.
   It could end when that activity has faded to nothing.
@@ -31,6 +28,7 @@
 7. The same accepted contacts and activities give the same leads, whether each contact was added
    before or after their activity.
 8. A contact or an activity that's refused changes nothing.
+9. However often an activity with an id is given, it counts once.
 
 ## Other rules that a user would notice
 - Equal scores are ranked by fit, then by the interest that the ceiling hides, and then by name,
@@ -49,9 +47,11 @@
   bad bands or fades do, and `Actions.of` returns none instead.
 - A blank role, and an action with 0 points, earn no bonus for roles.
 - The most recently active role is the one that earns no bonus.
+- An activity is refused first for an unknown action, then for another activity's id, and then as
+  unmatched. One that's skipped or refused doesn't use up its id.
 - A row of empty cells is passed over.
 - Activity dated after the day being scored is in neither the score nor the forecast, and the
-  command says how much of it there is in the whole folder.
+  command says how much of it there is in the whole folder, leaving out repeats.
 - A blank attribute meets no criterion. A missing column, or text where the profile needs a whole
   number, is refused. So is a column that's there twice, and an attribute of the profile's that's
   passed to `add_company` with two different values.

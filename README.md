@@ -35,7 +35,15 @@ Copy [demo/](demo) to start. The files are UTF-8, and dates look like 2027-01-31
 |-|-|
 | companies.csv | `company`, each attribute that the profile asks about, and optionally `domains`, with spaces between |
 | contacts.csv | `email`, `company` and `role`. A blank company is found by the address's domain |
-| activity.csv | `date`, `email` and `action`. Someone who isn't a contact is matched by domain |
+| activity.csv | `date`, `email`, `action`, and optionally `activity_id`. Someone who isn't a contact is matched by domain |
+
+If exports may overlap, give each activity an id. A row with the id, date, address and action of an
+accepted one is a repeat, and counts toward nothing. Standard error says how many there were. The
+same id with another date, address or action stops the run, even with `--skip-unmatched`. Ids are
+compared across all companies, without their outer spaces, and their case matters.
+
+**With a blank id or none, every row counts.** Such rows that are pasted twice count twice, with no
+warning.
 
 [playbook.json](demo/playbook.json) has what the team decides:
 
@@ -64,6 +72,9 @@ Add it to a Stet program with `stet add PATH/src/leads sales/leads`. It reads no
 A contact may be added after their activity. It then counts toward their company, with their role,
 as if they'd been added first. Activity that was refused as unmatched has to be recorded again.
 
+`record` takes an id as an optional last argument, and returns `:added` or `:repeat`.
+`book.repeat_count` is the number of repeats so far, including those read from CSV.
+
 [demo/example.stet](demo/example.stet) is a whole program. [leads.stet](src/leads/leads.stet) lists
 the types, and [sheets.stet](src/leads/sheets.stet) fills a Book from CSV text.
 
@@ -84,11 +95,14 @@ Of each lead that `rank` or `lead` returns:
 Of a Book:
 - `rank` lists each company once: by score, then by fit, then by interest, and then by name,
   whatever its case.
-- An activity that's accepted is added once, with its date and action, to its own address and no
-  other. Adding a contact neither loses nor doubles any address's activity.
+- An activity that's accepted, and isn't a repeat, is added once, with its date and action, to its
+  own address and no other. Adding a contact neither loses nor doubles any address's activity.
+- Once an id is accepted, the same activity with that id is a repeat, and any other is refused. A
+  repeat changes only `repeat_count`. An activity with a blank id is never a repeat.
 - A company's activity is that of the addresses that belong to it now, each with the role that it
   has now. An address belongs to its contact's company, or else to its domain's.
-- An activity is refused only if its action is unknown or its address belongs to no company.
+- An activity is refused only if its action is unknown, its id is another activity's, or its address
+  belongs to no company.
 - A contact is never refused as unmatched if their address belongs to a company.
 - A company or a contact is kept as it was given, and never takes a domain or a contact from another
   company.
@@ -114,8 +128,8 @@ Generated cases are compared with three separate models:
 - One company, day by day: the exact points, that all of its activity up to the day is scored, the
   bonus for roles, and each reason's `counted`, `over_cap`, `latest` and names of roles. The same
   cases test that doing more never lowers a score.
-- Several companies, with domains and unmatched people, in any order and spelling: which refusal a
-  call gets, and each company's figures.
+- Several companies, with domains, ids and unmatched people, in any order and spelling: which
+  refusal a call gets, and each company's figures.
 - The profile: which criteria a company meets, and so its fit.
 
 Other tests cover:
@@ -123,7 +137,8 @@ Other tests cover:
   a company has is proved, and not that its order makes no difference.
 - That a cell with several addresses never credits one company with another's people, and that an
   attribute with two values is refused.
-- Reading the files, and what the command prints, including that the printed numbers add up.
+- Reading the files, and what the command prints, including that the printed numbers add up, and
+  that exports with ids may overlap.
 - That a forecast is refused only if it would be after the year 9999.
 - That a new project can add the library, and run the example above.
 - Size: a script ranks 50,000 companies with a million activities, which takes about 2 seconds and

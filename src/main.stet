@@ -74,6 +74,10 @@ fn run(options: Options) -> Text {
   }
 
   book = load_book(folder.path(), if options.skip_unmatched { :skip } else { :refuse })
+  if book.repeat_count > 0 {
+    warn("left out {book.repeat_count.with_noun("repeated activity", "repeated activities")}")
+  }
+
   later = book.count_after(today)
   if later > 0 {
     warn("left out {later.with_noun("activity", "activities")} after {today}")

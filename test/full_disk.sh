@@ -21,3 +21,8 @@ for left_out in 2027-01-05,x@mail.example,webinar 2072-01-05,eli@elm.example,web
   expect_exit 0 out errors
   expect_exit 3 out /dev/full
 done
+
+repeated=2027-01-05,eli@elm.example,webinar,x1
+printf '%s\n' date,email,action,activity_id "$repeated" "$repeated" > team/activity.csv
+expect_exit 0 out errors
+expect_exit 3 out /dev/full

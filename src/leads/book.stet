@@ -10,7 +10,8 @@ import ./playbook { Playbook }
 import ./profile { BadAttribute, Fit, Rubric }
 
 // The maps are keyed by `name_key`, so that case and outer spaces never split a company, a person
-// or a role in two. An `address` is the key of an `email`.
+// or a role in two. An `address` is the key of an `email`. An id is only trimmed, since some CRMs
+// tell ids apart by their case.
 pub type Book {
   playbook: Playbook,
   action_positions: Map<Text, Size>,
@@ -18,6 +19,8 @@ pub type Book {
   companies: Map<Text, Company> = Map(),
   contacts: Map<Text, Contact> = Map(),
   company_keys_by_domain: Map<Text, Text> = Map(),
+  activities_by_id: Map<Text, Activity> = Map(),
+  pub readonly repeat_count: Size = 0,  // how many activities were left out as repeats
 }
   // What's kept for speed agrees with the playbook.
   claim @playbook.is_indexed_by(@action_positions)
@@ -31,12 +34,20 @@ pub type Book {
   claim every key, company in @companies {
     every address, _ in company.deeds_by_address { @owner(address) == key }
   }
+  // Only an activity that counts uses up an id, so leaving out its repeats loses nothing.
+  claim every id, activity in @activities_by_id {
+    not id.is_empty() and any deed in @deeds_of(activity.address) { deed == activity.deed }
+  }
 
 type Company { name: Text, fit: Fit, deeds_by_address: Map<Text, List<Deed>> = Map() }
 type Contact { company_key: Text, role: Text? }
 
 // A deed has no role, since that may only be learned later. `action` is a position in the playbook.
 type Deed { day: DayNumber, action: Size }
+type Activity { address: Text, deed: Deed }
+
+// A repeat has the id, date, address and action of an accepted activity, and counts toward nothing.
+pub type Recorded = added | repeat
 
 pub data Lead is Json { company: Text, fit: Fit, assessment: Assessment }
 
@@ -51,6 +62,7 @@ pub type Refusal =
   | conflicting_contact(Text)
   | unmatched(Text)
   | unknown_action(Text)
+  | conflicting_id(Text)
 
 Refusal is Shown {
   fn text(self) -> Text {
@@ -65,6 +77,7 @@ Refusal is Shown {
       :unmatched(email) if email.count("@") > 1 => "\"{email}\" isn't a single address"
       :unmatched(email) => "\"{email}\" belongs to no company"
       :unknown_action(name) => "the playbook has no action \"{name}\""
+      :conflicting_id(id) => "the id \"{id}\" is used already, with another date, address or action"
     }
   }
 }
@@ -117,6 +130,7 @@ pub fn Book.add_company(edit self, name: Str, attributes: [(Text, Text)], domain
   }
 
   claim @playbook == old @playbook and identical(@contacts, old @contacts)
+  claim identical(@activities_by_id, old @activities_by_id) and @repeat_count == old @repeat_count
 
   key = name_key(name)
   if key.is_empty() { fail Refusal.blank_company }
@@ -221,19 +235,52 @@ fn Book.find_owner(self, address: Str) -> Str? {
 
 // Credits an action to the contact's company. Someone who isn't a contact is matched by their
 // domain, with no role, until they become one. Activity may be recorded in any order.
-pub fn Book.record(edit self, date: Date, email: Str, action_name: Str) fails Refusal {
+// However often one with an `id` is given, it counts once. With a blank id, every call counts.
+pub fn Book.record(
+  edit self,
+  date: Date,
+  email: Str,
+  action_name: Str,
+  id: Str = "",
+) -> ignorable Recorded fails Refusal {
   spec action_at = (old @playbook).find_action(action_name)
   spec owner = (old self).owner(name_key(email))
+  spec earlier = (old @activities_by_id).get(unicode.trim(id))
+  spec is_conflict = earlier is some(first)
+    and (first.address != name_key(email)
+      or first.deed.day != date.day_number()
+      or action_at != first.deed.action)
 
-  // Activity is refused only for an unknown action or an address that belongs to no company.
-  claim succeeds == (action_at is not none and owner is not none)
-  claim (fails :unmatched(_)) == (action_at is not none and owner is none)
+  // Activity is refused only for an unknown action, another activity's id or an address that
+  // belongs to no company, in that order.
+  claim succeeds == (action_at is not none and not is_conflict and owner is not none)
+  claim (fails :unknown_action(_)) == (action_at is none)
+  claim (fails :conflicting_id(_)) == (action_at is not none and is_conflict)
+  claim (fails :unmatched(_)) == (action_at is not none and not is_conflict and owner is none)
   claim if fails { identical(self, old self) }
 
+  // If its id was accepted before, it only adds to the count of repeats.
+  claim if succeeds { (result == :repeat) == (earlier is not none) }
+  claim if succeeds and result == :repeat {
+    @repeat_count == old @repeat_count + 1
+      and identical(self, Book { ..old self, repeat_count: @repeat_count })
+  }
+
   // Otherwise its own address gains that one deed.
-  claim if succeeds and action_at is some(action) {
-    @deeds_of(name_key(email))
-      == (old self).deeds_of(name_key(email)) + [Deed { day: date.day_number(), action }]
+  claim if succeeds and result == :added and action_at is some(action) {
+    @repeat_count == old @repeat_count
+      and @deeds_of(name_key(email))
+        == (old self).deeds_of(name_key(email)) + [Deed { day: date.day_number(), action }]
+  }
+
+  // An accepted id stands for this activity from now on, and no other id changes.
+  claim if succeeds and not unicode.trim(id).is_empty() and action_at is some(action) {
+    @activities_by_id.get(unicode.trim(id))
+      == Activity { address: name_key(email), deed: Deed { day: date.day_number(), action } }
+  }
+
+  claim every other: Text {
+    other == unicode.trim(id) or @activities_by_id.get(other) == (old @activities_by_id).get(other)
   }
 
   // Nothing else changes.
@@ -246,14 +293,29 @@ pub fn Book.record(edit self, date: Date, email: Str, action_name: Str) fails Re
   }
 
   claim @has_companies_of(old self)
-  claim identical(self, Book { ..old self, companies: @companies })
+  claim identical(self, Book {
+    ..old self,
+    companies: @companies,
+    activities_by_id: @activities_by_id,
+    repeat_count: @repeat_count,
+  })
 
   action =
     @action_positions.get(name_key(action_name)) else fail Refusal.unknown_action(action_name)
   address = name_key(email)
+  deed = Deed { day: date.day_number(), action }
+  id_key = unicode.trim(id)
+  if @activities_by_id.get(id_key) is some(known) {
+    if known.address != address or known.deed != deed { fail Refusal.conflicting_id(id_key) }
+    @repeat_count += 1
+    return :repeat
+  }
+
   company_key = @find_owner(address) else fail Refusal.unmatched(email)
   edit company = @companies.get(company_key) else panic("a contact's company is listed")
-  company.deeds_by_address.get_or_insert(address, []).push(Deed { day: date.day_number(), action })
+  company.deeds_by_address.get_or_insert(address, []).push(deed)
+  if not id_key.is_empty() { @activities_by_id[id_key] = Activity { address, deed } }
+  :added
 }
 
 // The key of the company that an address belongs to. A contact's own comes before their domain's.

@@ -180,7 +180,7 @@ test "a contact who's added late gives their role to what they did, once" {
 test "only an accepted contact's own activity moves" {
   var book = acme_and_birch()
   book.record(today, "ann@acme.example", "demo request")
-  book.record(today, "kim@birch.example", "demo request")
+  book.record(today, "kim@birch.example", "demo request", "k1")
   book.record(today, "lee@birch.example", "webinar")
   expect scores(book) == ["Birch 55", "Acme 40"]
   expect book.add_contact("kim@birch.example", "Nowhere") fails Refusal.unknown_company("Nowhere")
@@ -191,6 +191,10 @@ test "only an accepted contact's own activity moves" {
   expect reasons(book, "Acme") == ["demo request 40", "2 roles 10"]
   expect book.lead("Acme", today).assessment.contributions[0].reason is :action(repeats)
     and (repeats.counted, repeats.over_cap) == (1, 1)
+
+  leads = book.rank(today)
+  expect book.record(today, "kim@birch.example", "demo request", "k1") == :repeat
+  expect book.rank(today) == leads
 }
 
 test "activity that was refused isn't brought back by its contact" {
@@ -199,4 +203,20 @@ test "activity that was refused isn't brought back by its contact" {
   expect book.record(today, pat, "webinar") fails Refusal.unmatched(pat)
   book.add_contact(pat, "Acme")
   expect scores(book) == ["Acme 0", "Birch 0"]
+}
+
+test "an id that's given to another activity is refused, and a refusal doesn't use one up" {
+  var book = acme_and_birch()
+  ann = "ann@acme.example"
+  expect book.record(today, ann, "call", "x1") fails Refusal.unknown_action("call")
+  expect book.record(today, "x@y", "webinar", "x1") fails Refusal.unmatched("x@y")
+  expect book.record(today, ann, "webinar", "x1") == :added
+
+  expect book.record(Date { ..today, day: 7 }, ann, "webinar", "x1") fails :conflicting_id("x1")
+  expect book.record(today, "kim@birch.example", "webinar", "x1") fails :conflicting_id("x1")
+  expect book.record(today, "x@y", "webinar", "x1") fails :conflicting_id("x1")
+  expect book.record(today, ann, "email open", " x1") fails :conflicting_id("x1")
+  expect book.record(today, ann, "call", "x1") fails Refusal.unknown_action("call")
+  expect book.record(today, " ANN@acme.example", "Webinar ", "x1") == :repeat
+  expect scores(book) == ["Acme 15", "Birch 0"] and book.repeat_count == 1
 }

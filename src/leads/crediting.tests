@@ -1,5 +1,5 @@
-// Tries rule 6 on generated companies, contacts and activity, added in any order and typed in any
-// case, against a model that keeps plain lists and compares no text.
+// Tries rules 6 to 9 on generated companies, contacts and activity, added in any order and typed in
+// any case, against a model that keeps plain lists and compares no text.
 import time { Date }
 import ./bands { Band }
 import ./book { Book, Refusal }
@@ -26,6 +26,12 @@ table Kind | points: Int {
   call     | 100
 }
 
+// These differ only in case, so they're two ids.
+table Id  | text: Str {
+  small   | "x1"
+  capital | "X1"
+}
+
 const role_points = 10_000
 
 type User = ann | bo
@@ -33,14 +39,18 @@ type Role = finance | legal
 type Spelling = plain | shouted
 
 data Address { user: User, domain: Domain }
-data Deed { address: Address, kind: Kind, is_tomorrow: Bool }
+data Deed { address: Address, kind: Kind, is_tomorrow: Bool, id: Id? }
 
 type Call = company(Firm, Domain?) | contact(Address, Firm?, Role?) | activity(Deed)
 
 const today = Date { year: 2027, month: 1, day: 6 }
 
+fn Spelling.padded(self, text: Str) -> Text {
+  if self == :shouted { " {text} " } else { text }
+}
+
 fn Spelling.typed(self, text: Str) -> Text {
-  if self == :shouted { " {text.upper_ascii()} " } else { text }
+  if self == :shouted { @padded(text.upper_ascii()) } else { text }
 }
 
 fn Address.email(self) -> Text { "{@user.name}@{@domain.text}" }
@@ -64,7 +74,7 @@ fn empty_book() -> Book {
   })
 }
 
-// Returns "ok", or the name of the refusal.
+// Returns "ok", "repeat" or the name of the refusal.
 fn make_call(edit book: Book, call: Call, spelling: Spelling) -> Text {
   match call {
     :company(firm, domain) => {
@@ -76,8 +86,15 @@ fn make_call(edit book: Book, call: Call, spelling: Spelling) -> Text {
       spelling.typed(firm?.name else ""),
       spelling.typed(role?.name else ""),
     )
-    :activity(deed) =>
-      book.record(deed.date(), spelling.typed(deed.address.email()), spelling.typed(deed.kind.name))
+    :activity(deed) => {
+      recorded = book.record(
+        deed.date(),
+        spelling.typed(deed.address.email()),
+        spelling.typed(deed.kind.name),
+        spelling.padded(deed.id?.text else ""),
+      )
+      if recorded == :repeat { return "repeat" }
+    }
   } catch Refusal(refusal) {
     return refusal.name
   }
@@ -120,6 +137,10 @@ fn Model.make_call(edit self, call: Call) -> Text {
       @members.push(member)
     }
     :activity(deed) => {
+      if deed.id is not none and @deeds.any(known => known.id == deed.id) {
+        return if @deeds.has(deed) { "repeat" } else { "conflicting_id" }
+      }
+
       if @credit(deed) is none { return "unmatched" }
       @deeds.push(deed)
     }
@@ -150,9 +171,14 @@ fn standings(book: Book) -> List<(Text, Int, Int, Int)> {
 }
 
 test "each activity counts toward its own company, or is refused" (calls: List<(Call, Spelling)>) {
-  var book = empty_book(), model = Model {}
-  for (call, spelling) in calls {
-    expect make_call(edit book, call, spelling) == model.make_call(call)
+  var book = empty_book(), model = Model {}, answers = List<Text>()
+
+  // Two generated calls are seldom the same, so each is made again.
+  for (call, spelling) in calls + calls.map(((again, _)) => (again, Spelling.plain)) {
+    answer = model.make_call(call)
+    answers.push(answer)
+    expect make_call(edit book, call, spelling) == answer
+    expect book.repeat_count == answers.count(each => each == "repeat")
     expect standings(book) == model.standings()
     expect book.count_after(today) == model.deeds.count(deed => deed.is_tomorrow)
   }

@@ -34,6 +34,7 @@ pub type Criterion = profile.Criterion
 pub type SignedPoints = profile.SignedPoints
 
 // What it gets back.
+pub type Recorded = book.Recorded
 pub type Lead = book.Lead
 pub type Fit = profile.Fit
 pub type Match = profile.Match

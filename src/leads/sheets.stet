@@ -62,7 +62,8 @@ pub fn add_contacts(edit book: Book, text: Str, unmatched: Unmatched = :refuse) 
   skipped
 }
 
-// Needs the columns `date`, `email` and `action`. Returns the rows that were skipped.
+// Needs the columns `date`, `email` and `action`, and may have `activity_id`. Returns the rows that
+// were skipped. Repeats aren't among those, and are counted in `book.repeat_count`.
 pub fn add_activity(edit book: Book, text: Str, unmatched: Unmatched = :refuse) -> List<BadRow>
     fails BadRow | csv.ParseError {
   // Each row that's read is offered to the book, and each that's refused is returned or stops the
@@ -82,7 +83,8 @@ pub fn add_activity(edit book: Book, text: Str, unmatched: Unmatched = :refuse) 
     written = cell(rows, "date")
     date = time.Date.parse(written.trim())
       else fail BadRow { line: rows.line, message: "\"{written}\" isn't a date like 2027-01-31" }
-    book.record(date, cell(rows, "email"), cell(rows, "action")) catch refusal {
+    id = rows.get("activity_id") else ""
+    book.record(date, cell(rows, "email"), cell(rows, "action"), id) catch refusal {
       skipped.push(skip_or_fail(refusal, rows.line, unmatched))
     }
   }
