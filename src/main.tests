@@ -195,3 +195,20 @@ test "one id on two activities is refused, unless the first was skipped" with sc
       == "lead-bands: skipped activity.csv: line 2: \"who@nowhere.example\" belongs to no company\n"
   })
 }
+
+test "a company that never goes cold is named, and others can be explained" with scenarios {
+  with_demo(() => {
+    write_file(
+      "demo/playbook.json",
+      playbook_json.replace(`90, "percent": 15`, `3652424, "percent": 20`),
+    )
+    refused = CommandResult {
+      exit_code: 1,
+      stderr: "lead-bands: the company \"Acme Freight\" wouldn't go cold until after the year 9999\n",
+    }
+
+    expect run_command("rank demo --on 2027-01-06") == refused
+    expect explain("acme freight") == refused
+    expect explain("Birch Labs").stdout.starts_with("Birch Labs is warm.")
+  })
+}
