@@ -1,4 +1,5 @@
-import ./samples { demo_playbook }
+import ./fade
+import ./samples { demo_playbook, demo_request }
 
 const today = Date { year: 2027, month: 1, day: 6 }
 
@@ -219,4 +220,24 @@ test "an id that's given to another activity is refused, and a refusal doesn't u
   expect book.record(today, ann, "call", "x1") fails Refusal.unknown_action("call")
   expect book.record(today, " ANN@acme.example", "Webinar ", "x1") == :repeat
   expect scores(book) == ["Acme 15", "Birch 0"] and book.repeat_count == 1
+}
+
+test "a forecast that's refused names a company that's at fault" (has_asked: List<Bool>) {
+  // Only a company that has asked for a demo never goes cold.
+  var playbook = demo_playbook()
+  playbook.actions[demo_request].reward.fade = [fade.Step { under_days: 3_652_424, percent: 100 }]
+  var book = Book.new(playbook)
+  names = List.filled_by(has_asked.size, at => "Firm {at} Ltd")
+  for at, name in names {
+    book.add_company(name, attributes("Software"), ["{at}.example"])
+    book.record(today, "x@{at}.example", if has_asked[at] { "demo request" } else { "webinar" })
+  }
+
+  _ = book.rank(today) catch e {
+    expect names.count(name => "{e}".contains(name)) == 1
+    expect names.find_where(name => "{e}".contains(name)) is some(named) and has_asked[named]
+    return
+  }
+
+  expect not has_asked.has(true)
 }
