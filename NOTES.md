@@ -13,8 +13,6 @@
 - **May the bonus for roles outlast the activity that earned it?** Here it may, since it has its own
   fade table. With a slow one, three emails opened five weeks ago can be all of a company's score.
   It could end when that activity has faded to nothing.
-- **May points last for ever?** Not here. If one company wouldn't go cold by 9999-12-31, the whole
-  ranking is refused, and the message doesn't name it. It could be listed with no cold date.
 
 ## Rules that must always hold
 1. No amount of activity lifts a company past the ceiling set by its fit.
@@ -57,4 +55,6 @@
   passed to `add_company` with two different values.
 - A contribution of 0 isn't listed, and nor is a repeat that has faded to nothing.
 - A cold company has no drop date.
+- If a company wouldn't go cold by 9999-12-31, its lead and the whole ranking are refused, and the
+  failure names it. If there are several, one is named.
 - Points and thresholds in a playbook are at most 1,000,000, so that no sum can overflow.

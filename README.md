@@ -95,6 +95,7 @@ Of each lead that `rank` or `lead` returns:
 Of a Book:
 - `rank` lists each company once: by score, then by fit, then by interest, and then by name,
   whatever its case.
+- If `rank` or `lead` fails for a forecast, it names a company whose own forecast is refused.
 - An activity that's accepted, and isn't a repeat, is added once, with its date and action, to its
   own address and no other. Adding a contact neither loses nor doubles any address's activity.
 - Once an id is accepted, the same activity with that id is a repeat, and any other is refused. A

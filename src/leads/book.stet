@@ -4,7 +4,7 @@ import json { Json }
 import time { Date, DayNumber }
 import unicode { name_key }
 import ./assessment { Assessment }
-import ./forecast { BeyondCalendar }
+import ./forecast { NoSuchDay }
 import ./interest { Event }
 import ./playbook { Playbook }
 import ./profile { BadAttribute, Fit, Rubric }
@@ -79,6 +79,15 @@ Refusal is Shown {
       :unknown_action(name) => "the playbook has no action \"{name}\""
       :conflicting_id(id) => "the id \"{id}\" is used already, with another date, address or action"
     }
+  }
+}
+
+// There's no date to give as this company's cold day.
+pub data BeyondCalendar { company: Text }
+
+BeyondCalendar is Shown {
+  fn text(self) -> Text {
+    "the company \"{@company}\" wouldn't go cold until after the year 9999"
   }
 }
 
@@ -374,6 +383,10 @@ pub fn Book.lead(self, company: Str, today: Date) -> Lead fails Refusal | Beyond
     name_key(result.company) == name_key(company) and @is_lead_on(today, result)
   }
 
+  claim if fails BeyondCalendar { company: named } {
+    name_key(named) == name_key(company) and @never_goes_cold(named, today)
+  }
+
   found = @companies.get(name_key(company)) else fail Refusal.unknown_company(company)
   @lead_of(found, today)
 }
@@ -386,17 +399,8 @@ pub fn Book.rank(self, today: Date) -> List<Lead> fails BeyondCalendar {
     every lead in result { is_sound(lead) and @is_lead_on(today, lead) }
   }
 
-  // It fails only if some company can't be assessed.
-  claim if fails {
-    any _, company in @companies {
-      assessment.assess(
-        @playbook,
-        company.fit.points,
-        @events_of(company),
-        today,
-      ) fails BeyondCalendar {}
-    }
-  }
+  // It fails only if some company can't be assessed, and names that one.
+  claim if fails BeyondCalendar { company: named } { @never_goes_cold(named, today) }
 
   // Each company is listed once.
   claim if succeeds {
@@ -501,6 +505,17 @@ spec fn Book.is_lead_of(self, company: Company, today: Date, lead: Lead) -> Bool
     }
 }
 
+spec fn Book.never_goes_cold(self, name: Str, today: Date) -> Bool {
+  @companies.get(name_key(name)) is some(company)
+    and company.name == name
+    and assessment.assess(
+      @playbook,
+      company.fit.points,
+      @events_of(company),
+      today,
+    ) fails NoSuchDay {}
+}
+
 spec fn comes_before(a: Lead, b: Lead) -> Bool {
   if a.assessment.score != b.assessment.score { return a.assessment.score > b.assessment.score }
   if a.fit.points != b.fit.points { return a.fit.points > b.fit.points }
@@ -514,9 +529,14 @@ spec fn comes_before(a: Lead, b: Lead) -> Bool {
 fn Book.lead_of(self, company: Company, today: Date) -> Lead {
   claim if succeeds { is_sound(result) and @is_lead_of(company, today, result) }
 
-  Lead {
-    company: company.name,
-    fit: company.fit,
-    assessment: assessment.assess(@playbook, company.fit.points, @events_of(company), today),
+  standing = assessment.assess(
+    @playbook,
+    company.fit.points,
+    @events_of(company),
+    today,
+  ) catch NoSuchDay(_) {
+    fail BeyondCalendar { company: company.name }
   }
+
+  Lead { company: company.name, fit: company.fit, assessment: standing }
 }

@@ -6,11 +6,7 @@ import ./scoring { exact_score, score_on }
 // This is 9999-12-31, the last day that has a date.
 pub const last_day: DayNumber = 2_932_896
 
-pub data BeyondCalendar {}
-
-BeyondCalendar is Shown {
-  fn text(self) -> Text { "a company wouldn't go cold until after the year 9999" }
-}
+pub data NoSuchDay {}
 
 // Returns the first day on which the score is below `threshold`. Scores only fall, so it can
 // bisect.
@@ -27,7 +23,7 @@ pub fn first_day_below(signals: [Signal], fit: Int, threshold: Int, today: DayNu
 
   claim terminates
 
-  if score_on(signals, fit, last_day) >= threshold { fail BeyondCalendar {} }
+  if score_on(signals, fit, last_day) >= threshold { fail NoSuchDay {} }
   var above: DayNumber = today, below: DayNumber = last_day
   while below - above > 1 {
     invariant exact_score(signals, fit, above) >= threshold

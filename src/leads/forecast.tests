@@ -22,5 +22,5 @@ test "the drop can be tomorrow, and before 1970" {
 test "a drop that has no date is refused" {
   expect "{time.Date.from_day_number(last_day)}" == "9999-12-31"
   expect first_day_below(demo_on(last_day - 14), 100, 40, last_day - 1) == last_day
-  expect first_day_below(demo_on(last_day - 13), 100, 40, last_day - 1) fails BeyondCalendar {}
+  expect first_day_below(demo_on(last_day - 13), 100, 40, last_day - 1) fails NoSuchDay {}
 }

@@ -9,7 +9,6 @@ import ./assessment
 import ./bands
 import ./book
 import ./fade
-import ./forecast
 import ./playbook
 import ./profile
 import ./scoring
@@ -49,4 +48,4 @@ pub type Roles = scoring.Roles
 pub type BadPlaybook = playbook.BadPlaybook
 pub type BadAttribute = profile.BadAttribute
 pub type Refusal = book.Refusal
-pub type BeyondCalendar = forecast.BeyondCalendar
+pub type BeyondCalendar = book.BeyondCalendar
