@@ -212,3 +212,23 @@ test "a company that never goes cold is named, and others can be explained" with
     expect explain("Birch Labs").stdout.starts_with("Birch Labs is warm.")
   })
 }
+
+test "bands whose names can't be told apart are refused" with scenarios {
+  with_demo(() => {
+    for (name, problem) in [
+      ("", "a band needs a name"),
+      (" ", "a band needs a name"),
+      (" Cold", "two bands have the same name"),
+    ] {
+      write_file("demo/playbook.json", playbook_json.replace(`"hot"`, "\"{name}\""))
+      expect run_command("rank demo --on 2027-01-06") == CommandResult {
+        exit_code: 1,
+        stderr: "lead-bands: playbook.json: \"bands\": {problem}\n",
+      }
+    }
+
+    write_file("demo/playbook.json", playbook_json.replace(`"hot"`, `"Hot"`))
+    expect run_command("rank demo --on 2027-01-06")
+      == CommandResult { stdout: demo_ranking.replace(" hot ", " Hot ") }
+  })
+}
