@@ -47,7 +47,8 @@ warning.
 
 [playbook.json](demo/playbook.json) has what the team decides:
 
-- `bands` go from the lowest, which starts at 0 and is what "cold" means, to the highest.
+- `bands` go from the lowest, which starts at 0 and is what "cold" means, to the highest. No name
+  may be blank, and no two may match, whatever their case and outer spaces.
 - `profile` gives the fit, which is the highest score that a company can have. It's `base` plus the
   points of each criterion that the company meets, and never below 0. A criterion has `one_of` for
   words, or `at_least` and `at_most` for whole numbers. Its points may be negative.

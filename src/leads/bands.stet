@@ -1,4 +1,5 @@
 // The bands that scores fall into.
+import unicode { name_key }
 
 // The limit is far above any scale in use, and keeps every sum of points from overflowing.
 pub type Points = Int where 0 <= it <= 1_000_000
@@ -11,9 +12,15 @@ pub type Bands = List<Band>
     every higher in 0..it.size {
       every lower in 0..higher { it[lower].min_score < it[higher].min_score }
     }, "min_score must rise from each band to the next",
-    every higher in 0..it.size {
-      every lower in 0..higher { it[lower].name != it[higher].name }
-    }, "two bands have the same name"
+    every band in it { not name_key(band.name).is_empty() }, "a band needs a name",
+    has_distinct_names(it), "two bands have the same name"
+
+// A reader would take "Cold" for "cold", so case and outer spaces don't tell two bands apart.
+fn has_distinct_names(bands: [Band]) -> Bool {
+  claim result == bands.all_distinct(band => name_key(band.name))
+
+  Map.of(bands, band => (name_key(band.name), ())).size == bands.size
+}
 
 // Returns the position of the highest band that the score reaches.
 pub fn level_of(bands: Bands, score: Int) -> Size {
