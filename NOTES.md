@@ -1,18 +1,7 @@
 # Notes
 
 ## Open questions about the spec
-- **How does fit set the ceiling?** Here the fit is a number of points on the same scale as the
-  score, and is itself the ceiling. Fit adds nothing to the score, so a perfect company that has
-  shown no interest is cold.
-- **Can an action take points away, as an unsubscribe might?** Not here. A penalty that faded would
-  make a silent company rise, and the spec speaks only of dropping.
-- **Is a repeat capped for each contact or for each company?** For each company, so that fifty
-  colleagues who open one newsletter don't outrank a request for a demo.
-- **Is "the day it will drop" the same as "the day it will go cold"?** Both are given: the first day
-  in any lower band, and the first day in the lowest.
-- **May the bonus for roles outlast the activity that earned it?** Here it may, since it has its own
-  fade table. With a slow one, three emails opened five weeks ago can be all of a company's score.
-  It could end when that activity has faded to nothing.
+None.
 
 ## Rules that must always hold
 1. No amount of activity lifts a company past the ceiling set by its fit.
@@ -29,6 +18,11 @@
 9. However often an activity with an id is given, it counts once.
 
 ## Other rules that a user would notice
+- The fit is itself the ceiling, and adds no points. A perfect company with no interest is cold.
+- No action takes points away.
+- A cap is for each company, and not for each contact.
+- Both dates are given: the first day in any lower band, and the first day in the lowest.
+- The bonus for roles follows its own fade table, so it may outlast the activity that earned it.
 - Equal scores are ranked by fit, then by the interest that the ceiling hides, and then by name,
   whatever its case. A letter with an accent comes after z.
 - Companies, addresses, roles, actions, columns and a profile's words match whatever their case and
