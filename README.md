@@ -143,6 +143,7 @@ Other tests cover:
   that exports with ids may overlap.
 - That a forecast is refused only if it would be after the year 9999.
 - That a new project can add the library, and run the example above.
-- Size: a script ranks 50,000 companies with a million activities, which takes about 2 seconds and
-  200 MB. Another checks that long lists in the playbook, such as 500 actions or 5,000 words, take
-  at most a few times as long as short ones.
+- Size: a script ranks 50,000 companies with a million activities, which takes about 2.5 seconds and
+  200 MB, or 3.5 seconds and 320 MB with ids and half a million repeats. Another checks that long
+  lists in the playbook, such as 500 actions or 5,000 words, take at most a few times as long as
+  short ones.

@@ -67,3 +67,11 @@ for company, standing in before.items():
     assert (band == "band 0") == (later >= decline["cold_on"]), company
     drops_on_the_day += decline["drops_on"] == later
 assert drops_on_the_day > 0
+
+# With ids, and half of the rows pasted in again, the leads are the same.
+with open("team/activity.csv") as source:
+    rows = [f"{row.strip()},a{n}\n" for n, row in enumerate(source)][1:]
+with open("team/activity.csv", "w") as out:
+    out.write("date,email,action,activity_id\n")
+    out.writelines(rows + rows[::2])
+assert rank(str(TODAY)) == before
