@@ -47,7 +47,7 @@ None.
 - A blank attribute meets no criterion. A missing column, or text where the profile needs a whole
   number, is refused. So is a column that's there twice, and an attribute of the profile's that's
   passed to `add_company` with two different values.
-- A contribution of 0 isn't listed, and nor is a repeat that has faded to nothing.
+- A contribution of 0 isn't listed, and nor is an activity that has faded to nothing.
 - A cold company has no drop date.
 - If a company wouldn't go cold by 9999-12-31, its lead and the whole ranking are refused, and the
   failure names it. If there are several, one is named.

@@ -99,8 +99,8 @@ Of a Book:
 - If `rank` or `lead` fails for a forecast, it names a company whose own forecast is refused.
 - An activity that's accepted, and isn't a repeat, is added once, with its date and action, to its
   own address and no other. Adding a contact neither loses nor doubles any address's activity.
-- Once an id is accepted, the same activity with that id is a repeat, and any other is refused. A
-  repeat changes only `repeat_count`. An activity with a blank id is never a repeat.
+- An activity whose id was accepted before is a repeat if it has the same date, address and action,
+  and is otherwise refused. A repeat changes only `repeat_count`. A blank id never makes a repeat.
 - A company's activity is that of the addresses that belong to it now, each with the role that it
   has now. An address belongs to its contact's company, or else to its domain's.
 - An activity is refused only if its action is unknown, its id is another activity's, or its address
