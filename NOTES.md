@@ -1,7 +1,10 @@
 # Notes
 
 ## Open questions about the spec
-None.
+1. May a row of outreach.csv leave off its `until` cell? The ticket's cases mix rows of three and
+   four cells, so it may, if `until` is the last column. Any other row of the wrong length is refused.
+2. Should Back on allow for rows and activity that are already in the files, but dated after the
+   day? It doesn't. They count as new, as they do for the day that a company goes cold.
 
 ## Rules that must always hold
 1. No amount of activity lifts a company past the ceiling set by its fit.
@@ -12,10 +15,13 @@ None.
 5. Repeating an action earns no more than its cap allows.
 6. Colleagues' activity counts toward their own company and no other, and none of it is left out
    without my being told.
-7. The same accepted contacts and activities give the same leads, whether each contact was added
-   before or after their activity.
-8. A contact or an activity that's refused changes nothing.
+7. The same accepted contacts, activities and outreach give the same leads and lists, whether each
+   contact was added before or after their activity and outreach.
+8. A contact, an activity or an outreach row that's refused changes nothing.
 9. However often an activity with an id is given, it counts once.
+10. Someone who has opted out is never named, and a customer is never up for a call.
+11. With nothing new, a held company comes back on the day given and no sooner.
+12. Neither the order of outreach rows nor a repeated row changes the call list or the held list.
 
 ## Other rules that a user would notice
 - The fit is itself the ceiling, and adds no points. A perfect company with no interest is cold.
@@ -25,8 +31,8 @@ None.
 - The bonus for roles follows its own fade table, so it may outlast the activity that earned it.
 - Equal scores are ranked by fit, then by the interest that the ceiling hides, and then by name,
   whatever its case. A letter with an accent comes after z.
-- Companies, addresses, roles, actions, columns and a profile's words match whatever their case and
-  outer spaces. Nothing looser matches: "Acme Inc" isn't "Acme", "CFO" isn't "Finance", and
+- Companies, addresses, roles, actions, outcomes, columns and a profile's words match whatever their
+  case and outer spaces. Nothing looser matches: "Acme Inc" isn't "Acme", "CFO" isn't "Finance", and
   eu.acme.example isn't acme.example. Case is Unicode's, so ß matches ss, even in a domain.
 - A contact's own company comes before their domain, even in a later row of theirs whose company is
   blank. A domain belongs to one company.
@@ -49,6 +55,17 @@ None.
   passed to `add_company` with two different values.
 - A contribution of 0 isn't listed, and nor is an activity that has faded to nothing.
 - A cold company has no drop date.
-- If a company wouldn't go cold by 9999-12-31, its lead and the whole ranking are refused, and the
-  failure names it. If there are several, one is named.
+- If a company wouldn't go cold by 9999-12-31, its lead, the whole ranking and both lists of
+  `calls` are refused, and the failure names it. If there are several, one is named.
 - Points and thresholds in a playbook are at most 1,000,000, so that no sum can overflow.
+- An outreach row is refused first for its outcome, then for its `until`, and then as unmatched. One
+  that's dated after the day is checked like any other.
+- A row that's dated after the day, and isn't an opt-out, makes no customer and lapses no call back.
+  The count of those rows includes repeats.
+- A row on the same date as a call back doesn't lapse it, and nor does a colleague's row.
+- An opt-out lapses that person's call backs, but their other rows still rest the company or make it
+  a customer.
+- A `wake_on` action wakes a company even if it's worth no points, or has faded.
+- A contact can be named with no activity. Someone who isn't a contact needs activity up to the day,
+  or a call back that's due.
+- A rest has no upper limit.
