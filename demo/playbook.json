@@ -34,5 +34,6 @@
     "email open": {"points": 1, "fade": "fast", "max_count": 5},
     "careers page": {"points": 0, "fade": "fast"}
   },
-  "extra_roles": {"points": 10, "fade": "fast", "max_count": 3}
+  "extra_roles": {"points": 10, "fade": "fast", "max_count": 3},
+  "outreach": {"rest_days": {"no answer": 2, "spoke": 14, "said no": 90}, "wake_on": ["demo request"]}
 }

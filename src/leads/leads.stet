@@ -9,6 +9,7 @@ import ./assessment
 import ./bands
 import ./book
 import ./fade
+import ./outreach
 import ./playbook
 import ./profile
 import ./scoring
@@ -31,6 +32,9 @@ pub type Points = bands.Points
 pub type Profile = profile.Profile
 pub type Criterion = profile.Criterion
 pub type SignedPoints = profile.SignedPoints
+pub type Rests = outreach.Rests
+pub type Rest = outreach.Rest
+pub type RestDays = outreach.RestDays
 
 // What it gets back.
 pub type Recorded = book.Recorded

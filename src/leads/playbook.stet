@@ -3,6 +3,7 @@ import json { Json }
 import unicode
 import ./bands { Bands, Points }
 import ./fade { Fade }
+import ./outreach { Rest, RestDays, Rests }
 import ./profile { Profile }
 
 pub type Cap = Int where it >= 1
@@ -15,7 +16,8 @@ pub spec fn Reward.allows(self, total: Int) -> Bool {
   if @max_count is some(cap) { total <= cap * @points } else { true }
 }
 
-pub data Action { name: Text, reward: Reward }
+// An action that `wakes` puts a resting company back on the call list.
+pub data Action { name: Text, reward: Reward, wakes: Bool = false }
 
 // Actions are matched whatever their case, so "demo" beside "Demo" would give one action two caps.
 pub type Actions = List<Action> where has_distinct_names(it), "two actions have the same name"
@@ -31,6 +33,7 @@ pub data Playbook {
   profile: Profile,
   actions: Actions,
   extra_roles: Reward? = none,  // for each job role that shows interest, after the first
+  rests: Rests = [],
 }
 
 // Returns the position of the action with this name, ignoring case and outer spaces.
@@ -60,13 +63,20 @@ internal spec fn Playbook.is_indexed_by(self, positions: Map<Text, Size>) -> Boo
     }
 }
 
-pub type BadPlaybook = unknown_fade(Text) | repeated_action(Text)
+pub type BadPlaybook =
+  | unknown_fade(Text)
+  | repeated_action(Text)
+  | unknown_wake_action(Text)
+  | bad_outcome(Text)
 
 BadPlaybook is Shown {
   fn text(self) -> Text {
     match self {
       :unknown_fade(name) => "there's no table \"{name}\" in fades"
       :repeated_action(name) => "the action \"{name}\" is listed twice"
+      :unknown_wake_action(name) => "wake_on has \"{name}\", which isn't in actions"
+      :bad_outcome(name) if unicode.name_key(name).is_empty() => "an outcome needs a name"
+      :bad_outcome(name) => "the outcome \"{name}\" is built in, or is listed twice"
     }
   }
 }
@@ -78,21 +88,31 @@ data PlaybookFile is Json {
   fades: Map<Text, Fade>,
   actions: Map<Text, RewardEntry>,
   extra_roles: RewardEntry? = none,
+  outreach: OutreachEntry = OutreachEntry {},
 }
 
 data RewardEntry is Json { points: Points, fade: Text, max_count: Cap? = none }
+data OutreachEntry is Json { rest_days: Map<Text, RestDays> = Map(), wake_on: List<Text> = [] }
 
 // Unknown fields are refused, so that a misspelled cap can't go unnoticed.
 pub fn Playbook.from_json(source: [u8]) -> Playbook fails json.Error | BadPlaybook {
   file = json.decode_strict<PlaybookFile>(source)
+  waking_keys = Set.of(file.outreach.wake_on.map(name => unicode.name_key(name)))
   var actions = List<Action>(), keys = Set<Text>()
   for name, entry in file.actions {
-    if not keys.add(unicode.name_key(name)) { fail BadPlaybook.repeated_action(name) }
-    actions.push(Action { name, reward: file.reward(entry) })
+    key = unicode.name_key(name)
+    if not keys.add(key) { fail BadPlaybook.repeated_action(name) }
+    actions.push(Action { name, reward: file.reward(entry), wakes: waking_keys.has(key) })
+  }
+
+  for name in file.outreach.wake_on {
+    if not keys.has(unicode.name_key(name)) { fail BadPlaybook.unknown_wake_action(name) }
   }
 
   extra_roles: Reward? = if file.extra_roles is some(entry) { file.reward(entry) } else { none }
-  Playbook { bands: file.bands, profile: file.profile, actions, extra_roles }
+  rests = file.outreach.rest_days.map((outcome, days) => Rest { outcome, days })
+  if outreach.find_bad_outcome(rests) is some(name) { fail BadPlaybook.bad_outcome(name) }
+  Playbook { bands: file.bands, profile: file.profile, actions, extra_roles, rests }
 }
 
 fn PlaybookFile.reward(self, entry: RewardEntry) -> Reward {

@@ -51,3 +51,39 @@ test "a playbook that's built in code can't have one action twice" {
   expect Actions.of(actions) is none
   expect Actions.of(copy actions[..2]) is not none
 }
+
+test "a playbook may have outreach, either part of it, or none" {
+  rest_days: Str = `"rest_days": {"no answer": 2, "spoke": 14, "said no": 90}`
+  wake_on: Str = `"wake_on": ["demo request"]`
+  whole = Playbook.from_json(demo)
+  expect whole.rests.map(rest => "{rest.outcome} {rest.days}")
+    == ["no answer 2", "spoke 14", "said no 90"]
+  expect whole.actions.map(action => action.wakes) == [true, false, false, false, false]
+  expect Playbook.from_json(demo.replace(`["demo request"]`, `[" Demo Request"]`)) == whole
+
+  quiet = whole.actions.map(action => Action { ..action, wakes: false })
+  expect Playbook.from_json(demo.replace("{rest_days}, ", "")) == Playbook { ..whole, rests: [] }
+  expect Playbook.from_json(demo.replace(", {wake_on}", "")) == Playbook { ..whole, actions: quiet }
+  expect Playbook.from_json(demo.replace(",\n  \"outreach\": \{{rest_days}, {wake_on}}", ""))
+    == Playbook { ..whole, actions: quiet, rests: [] }
+}
+
+test "a mistake in a playbook's outreach is refused" {
+  expect refusal(`"spoke": 14`, `"spoke": 0`)
+    == `"outreach.rest_days.*, line 38": must be at least 1`
+  expect refusal(`"spoke"`, `" "`) == "an outcome needs a name"
+  for name in ["Opt Out", "call back ", "CUSTOMER", "Spoke"] {
+    expect refusal(`"said no"`, "\"{name}\"")
+      == "the outcome \"{name}\" is built in, or is listed twice"
+  }
+
+  expect refusal(`"said no"`, `"spoke"`) == `"outreach.rest_days.*, line 38": appears twice`
+  expect refusal(`["demo request"]`, `["trial"]`) == `wake_on has "trial", which isn't in actions`
+  expect refusal(`"wake_on"`, `"wakes_on"`).contains("wakes_on isn't allowed here")
+}
+
+test "a playbook that's built in code can't have a bad outcome" {
+  rests = ["spoke", each("", "Spoke ", "opt out")].map(outcome => Rest { outcome, days: 1 })
+  expect Rests.of(rests) is none
+  expect Rests.of(copy rests[..1]) is not none
+}
