@@ -1,11 +1,14 @@
 // A Book takes companies, and then their contacts and what people did, in any order. It ranks the
 // companies on any day.
+part calling
+
 import json { Json }
 import time { Date, DayNumber }
 import unicode { name_key }
 import ./assessment { Assessment }
 import ./forecast { NoSuchDay }
 import ./interest { Event }
+import ./outreach { BuiltIn, Outcome, RestDays, Row }
 import ./playbook { Playbook }
 import ./profile { BadAttribute, Fit, Rubric }
 
@@ -15,15 +18,18 @@ import ./profile { BadAttribute, Fit, Rubric }
 pub type Book {
   playbook: Playbook,
   action_positions: Map<Text, Size>,
+  rest_days: Map<Text, RestDays>,
   rubric: Rubric,
   companies: Map<Text, Company> = Map(),
   contacts: Map<Text, Contact> = Map(),
   company_keys_by_domain: Map<Text, Text> = Map(),
   activities_by_id: Map<Text, Activity> = Map(),
   pub readonly repeat_count: Size = 0,  // how many activities were left out as repeats
+  outreach: List<Row> = [],
 }
   // What's kept for speed agrees with the playbook.
   claim @playbook.is_indexed_by(@action_positions)
+  claim identical(@rest_days, @playbook.rest_days())
   claim identical(@rubric, Rubric.new(@playbook.profile))
   // A company is kept under its own name, so no two have names that match.
   claim every key, company in @companies { name_key(company.name) == key }
@@ -63,6 +69,9 @@ pub type Refusal =
   | unmatched(Text)
   | unknown_action(Text)
   | conflicting_id(Text)
+  | unknown_outcome(Text)
+  | bad_until
+  | stray_until
 
 Refusal is Shown {
   fn text(self) -> Text {
@@ -78,6 +87,9 @@ Refusal is Shown {
       :unmatched(email) => "\"{email}\" belongs to no company"
       :unknown_action(name) => "the playbook has no action \"{name}\""
       :conflicting_id(id) => "the id \"{id}\" is used already, with another date, address or action"
+      :unknown_outcome(name) => "the playbook has no outcome \"{name}\""
+      :bad_until => "a call back needs an \"until\" that's after its date"
+      :stray_until => "only a call back can have an \"until\""
     }
   }
 }
@@ -96,6 +108,7 @@ pub fn Book.new(take playbook: Playbook) -> Book {
 
   Book {
     action_positions: playbook.action_positions(),
+    rest_days: playbook.rest_days(),
     rubric: Rubric.new(playbook.profile),
     playbook,
   }
@@ -140,6 +153,7 @@ pub fn Book.add_company(edit self, name: Str, attributes: [(Text, Text)], domain
 
   claim @playbook == old @playbook and identical(@contacts, old @contacts)
   claim identical(@activities_by_id, old @activities_by_id) and @repeat_count == old @repeat_count
+  claim @outreach == old @outreach
 
   key = name_key(name)
   if key.is_empty() { fail Refusal.blank_company }

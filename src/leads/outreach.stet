@@ -1,4 +1,5 @@
-// What can come of a call.
+// The calls that a team has made, and what can come of one.
+import time { DayNumber }
 import unicode { name_key }
 
 // Every team has these outcomes, beside those in its playbook.
@@ -25,3 +26,11 @@ pub fn find_bad_outcome(rests: [Rest]) -> Text? {
 
   none
 }
+
+pub type Outcome = rest(RestDays) | call_back(until: DayNumber) | customer | opt_out
+
+// One call. It has no company, since a contact who's added later may move it.
+pub data Row { address: Text, day: DayNumber, outcome: Outcome }
+
+// An opt-out counts whatever its date, so that a mistyped one never gets that person called.
+pub fn Row.counts_on(self, today: DayNumber) -> Bool { @day <= today or @outcome is :opt_out }

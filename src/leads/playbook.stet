@@ -63,6 +63,11 @@ internal spec fn Playbook.is_indexed_by(self, positions: Map<Text, Size>) -> Boo
     }
 }
 
+// Returns each rest's length by the `name_key` of its outcome.
+internal fn Playbook.rest_days(self) -> Map<Text, RestDays> {
+  Map.of(@rests, rest => (unicode.name_key(rest.outcome), rest.days))
+}
+
 pub type BadPlaybook =
   | unknown_fade(Text)
   | repeated_action(Text)
