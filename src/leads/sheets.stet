@@ -80,11 +80,54 @@ pub fn add_activity(edit book: Book, text: Str, unmatched: Unmatched = :refuse) 
 
   var rows = reader(text, ["date", "email", "action"]), skipped = List<BadRow>()
   while next_row(edit rows) {
-    written = cell(rows, "date")
-    date = time.Date.parse(written.trim())
-      else fail BadRow { line: rows.line, message: "\"{written}\" isn't a date like 2027-01-31" }
+    date = parse_date(cell(rows, "date"), rows.line)
     id = rows.get("activity_id") else ""
     book.record(date, cell(rows, "email"), cell(rows, "action"), id) catch refusal {
+      skipped.push(skip_or_fail(refusal, rows.line, unmatched))
+    }
+  }
+
+  skipped
+}
+
+// Needs the columns `date`, `email` and `outcome`, and may have `until`. If that's the last column,
+// a row may leave its cell off. Returns the rows that were skipped.
+pub fn add_outreach(edit book: Book, text: Str, unmatched: Unmatched = :refuse) -> List<BadRow>
+    fails BadRow | csv.ParseError {
+  // Each row that's read is offered to the book, and each that's refused is returned or stops the
+  // run.
+  claim if succeeds {
+    Book.record_outreach.calls.size == next_row.calls.count(call => call.result == true)
+  }
+
+  claim if succeeds {
+    result.size == Book.record_outreach.calls.count(call => call.result is none)
+  }
+
+  claim if succeeds and unmatched == :refuse { result.is_empty() }
+
+  names = reader(text, ["date", "email", "outcome"]).names
+  fewest_cells = if names.last() == "until" { names.size - 1 } else { names.size }
+
+  // A reader that knows the names would refuse the shorter rows.
+  var rows = csv.reader(text, ','), skipped = List<BadRow>()
+  _ = rows.next()
+  while next_row(edit rows) {
+    if not (fewest_cells <= rows.row.size <= names.size) {
+      fail csv.ParseError { line: rows.line, kind: :wrong_cell_count }
+    }
+
+    date = parse_date(cell_or_blank(names, rows.row, "date"), rows.line)
+    email = cell_or_blank(names, rows.row, "email")
+    outcome = cell_or_blank(names, rows.row, "outcome")
+    written_until = cell_or_blank(names, rows.row, "until")
+    until: time.Date? = if written_until.is_blank() {
+      none
+    } else {
+      parse_date(written_until, rows.line)
+    }
+
+    book.record_outreach(date, email, outcome, until) catch refusal {
       skipped.push(skip_or_fail(refusal, rows.line, unmatched))
     }
   }
@@ -115,6 +158,16 @@ fn next_row(edit rows: csv.Reader) -> Bool {
 
 fn cell(rows: csv.Reader, column: Str) -> Str {
   rows.get(column) else panic("the reader checked that the column is there")
+}
+
+fn cell_or_blank(names: [Text], row: [Text], column: Str) -> Str {
+  at = names.find(column) else return ""
+  row.get(at) else ""
+}
+
+fn parse_date(written: Str, line: Int) -> time.Date {
+  time.Date.parse(written.trim())
+    else fail BadRow { line, message: "\"{written}\" isn't a date like 2027-01-31" }
 }
 
 fn skip_or_fail(refusal: Refusal, line: Int, unmatched: Unmatched) -> BadRow {

@@ -153,3 +153,55 @@ test "damaged input is read or refused, and never panics" (position: u8, new_byt
   if new_byte is some(byte) { damaged[at] = byte } else { damaged.truncate(at) }
   add_companies(edit book, damaged.utf8_lossy()) catch _ {}
 }
+
+test "outreach is read in any order of columns, and a row may leave off a last until" {
+  date = time.Date { year: 2027, month: 1, day: 6 }
+  var expected = acme_book(), book = acme_book()
+  expected.record_outreach(date, "ann@acme.example", "spoke")
+  expected.record_outreach(date, "al@acme.example", "call back", time.Date { ..date, day: 9 })
+  text = each(
+    "date,email,outcome,until\n2027-01-06,ann@acme.example,spoke\n"
+      + "2027-01-06,al@acme.example,call back,2027-01-09\n",
+    "\u{feff}Until,Notes, Outcome,Email,Date\r\n ,hi,Spoke,ann@acme.example,2027-01-06\r\n,,,,\r\n"
+      + " 2027-01-09 ,,call back,al@acme.example, 2027-01-06\r\n",
+  )
+
+  expect add_outreach(edit book, text).is_empty()
+  expect book == expected
+}
+
+// Returns the message with which some rows of outreach are refused.
+fn outreach_refusal(text: Str) -> Text {
+  var book = acme_book()
+  _ = add_outreach(edit book, text, :skip) catch e { return "{e}" }
+  "accepted"
+}
+
+test "a mistake in outreach is refused, with its line" {
+  expect outreach_refusal("date,email,outcome\n2027-01-06,x@y,spoke") == "accepted"
+  expect outreach_refusal("date,email,until\n") == `line 1: there's no column "outcome"`
+  expect outreach_refusal("date,email,outcome\n\n2027-01-06,x@y,call back")
+    == `line 3: a call back needs an "until" that's after its date`
+  expect outreach_refusal("date,email,outcome,until\n2027-01-06,x@y,call back,Monday")
+    == `line 2: "Monday" isn't a date like 2027-01-31`
+  expect outreach_refusal("date,email,outcome,until\n,x@y,opt out,")
+    == `line 2: "" isn't a date like 2027-01-31`
+
+  for text in [
+    "date,email,outcome\n2027-01-06,x@y,call back,2027-01-09",
+    "date,email,outcome,until\n2027-01-06,x@y",
+    "date,email,outcome,until,notes\n2027-01-06,x@y,spoke,",
+  ] {
+    expect outreach_refusal(text)
+      == "a row has a different number of cells than the header, on line 2"
+  }
+}
+
+test "unmatched outreach is skipped only on request, and is returned" {
+  text = "date,email,outcome\n2027-01-06,x@y,opt out\n"
+  var book = acme_book()
+  expect add_outreach(edit book, text) fails BadRow { line: 2, .. }
+  expect add_outreach(edit book, text, :skip)
+    == [BadRow { line: 2, message: `"x@y" belongs to no company` }]
+  expect book == acme_book()
+}
