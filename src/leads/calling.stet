@@ -1,4 +1,4 @@
-// A Book also takes the team's outreach.
+// A Book also takes the team's outreach, and says whom to call on any day.
 part of book
 
 // Records what came of a call. The outcome is one of the playbook's rests, or else "call back",
@@ -36,4 +36,59 @@ fn Book.outcome_of(self, name: Str, date: Date, until: Date?) -> Outcome fails R
 // Returns how many outreach rows are left out of `today`'s lists, for being dated after it.
 pub fn Book.count_outreach_after(self, today: Date) -> Int {
   @outreach.count(row => not row.counts_on(today.day_number()))
+}
+
+// A company that's up for a call, and whom to ring there. `until` is the day that a call back fell
+// due. The address and the role are in lower case.
+pub data Call is Json { lead: Lead, email: Text, role: Text?, why: Why, until: Date? }
+
+// Returns the call list. Call backs come first, from the earliest, and otherwise the order is
+// `rank`'s.
+pub fn Book.calls(self, today: Date) -> List<Call> fails BeyondCalendar {
+  directory = @directory()
+  var calls = List<Call>()
+  for lead in @rank(today) {
+    known = @account_of(name_key(lead.company), directory, today.day_number())
+    is_cold = lead.assessment.decline is none
+    pick = known.pick(@playbook, is_cold, today.day_number()) else continue
+    calls.push(Call {
+      lead,
+      email: pick.address,
+      role: @contacts.get(pick.address)?.role,
+      why: pick.why,
+      until: pick.until.map(day => Date.from_day_number(day)),
+    })
+  }
+
+  calls.sort_by(call => call.until?.day_number() else Int.max_value())
+  calls
+}
+
+// The contacts' addresses and the outreach, by the key of the company that they belong to now.
+type Directory { contacts: Map<Text?, List<Text>>, outreach: Map<Text?, List<Row>> }
+
+fn Book.directory(self) -> Directory {
+  Directory {
+    contacts: @contacts.keys().group_by(address => @owner_key(address)),
+    outreach: @outreach.group_by(row => @owner_key(row.address)),
+  }
+}
+
+fn Book.owner_key(self, address: Str) -> Text? { @find_owner(address) }
+
+fn Book.account_of(self, key: Text, directory: Directory, today: DayNumber) -> Account {
+  people = @people_of(@companies[key], directory.contacts.get(key) else [])
+  Account.known_on(people, directory.outreach.get(key) else [], today)
+}
+
+// Returns everyone at a company who has activity, and then its other contacts.
+fn Book.people_of(self, company: Company, contacts: [Text]) -> List<Person> {
+  active = company.deeds_by_address.map((address, deeds) => Person {
+    address,
+    is_contact: @contacts.has(address),
+    events: deeds.map(deed => Event { day: deed.day, action: deed.action }),
+  })
+
+  quiet = contacts.filter(address => not company.deeds_by_address.has(address))
+  active + quiet.map(address => Person { address, is_contact: true, events: [] })
 }

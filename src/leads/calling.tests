@@ -1,5 +1,7 @@
 import time { Date }
+import ./book { Book }
 import ./samples { demo_book }
+import ./sheets
 
 fn january(day: time.Day) -> Date { Date { year: 2027, month: 1, day } }
 
@@ -42,4 +44,88 @@ test "rows after the day are counted, apart from opt-outs" {
   expect book.count_outreach_after(today) == 3
   expect book.count_outreach_after(january(7)) == 0
   expect book.rank(january(7)) == demo_book().rank(january(7))
+}
+
+// Returns the demo with these rows of outreach.csv.
+fn book_with(rows: [Str]) -> Book {
+  var book = demo_book()
+  _ = sheets.add_outreach(edit book, "date,email,outcome,until\n{rows.join("\n")}")
+  book
+}
+
+fn calls(book: Book, day: Date = today) -> List<Text> {
+  book.calls(day).map(call => "{call.lead.company}: {call.email} {call.why.name}")
+}
+
+const acme: Text = "Acme Freight: ann@acme.example new"
+const birch: Text = "Birch Labs: jonas@birch.example new"
+const corner: Text = "Corner Bakery: pat@mail.example new"
+const elm: Text = "Elm Analytics: eli@elm.example new"
+
+test "with no outreach, each company that isn't cold is new, with its best person" {
+  book = demo_book()
+  expect calls(book) == [acme, birch, corner, elm]
+  expect book.calls(today).map(call => call.lead) == book.rank(today)[..4]
+  expect book.calls(today)[0].role == "operations"
+}
+
+test "a rest starts on the day of the call" {
+  book = book_with(["2027-01-05,raj@acme.example,no answer"])
+  expect calls(book, january(4)).has(acme)
+  for day in [5, 6] {
+    expect not calls(book, january(day)).any(call => call.starts_with("Acme"))
+  }
+
+  expect calls(book, january(7))[0] == "Acme Freight: ann@acme.example follow_up"
+}
+
+test "only someone who did a waking action after the call is named for it" {
+  var book = book_with(["2027-01-02,ann@acme.example,spoke"])
+  book.record(january(2), "raj@acme.example", "demo request")
+  book.record(january(7), "raj@acme.example", "demo request")
+  expect calls(book) == [birch, corner, elm]
+
+  book.record(january(3), "new@acme.example", "demo request")
+  expect calls(book)[0] == "Acme Freight: new@acme.example woken"
+  book.record_outreach(january(30), "new@acme.example", "opt out")
+  expect calls(book) == [birch, corner, elm]
+}
+
+test "call backs come first, from the earliest, and a tie goes to the first address" {
+  book = book_with([
+    "2027-01-01,raj@acme.example,call back,2027-01-06",
+    "2027-01-01,ann@acme.example,call back,2027-01-06",
+    "2027-01-01,eli@elm.example,call back,2027-01-06",
+    "2027-01-01,dee@dunmore.example,call back,2027-01-06",
+    "2027-01-01,zed@dunmore.example,call back,2027-01-05",
+  ])
+  expect calls(book) == [
+    "Dunmore Systems: zed@dunmore.example call_back",
+    "Acme Freight: ann@acme.example call_back",
+    "Elm Analytics: eli@elm.example call_back",
+    birch,
+    corner,
+  ]
+}
+
+test "a call back lapses only for a later row of that address, up to the day" {
+  call_back: Str = "2027-01-01,dee@dunmore.example,call back,2027-01-05"
+  kept: Str = each(
+    "2027-01-01,dee@dunmore.example,spoke",
+    "2027-01-07,dee@dunmore.example,customer",
+    "2027-01-02,zed@dunmore.example,spoke",
+  )
+  expect calls(book_with([call_back, kept]))[0] == "Dunmore Systems: dee@dunmore.example call_back"
+
+  lapsing: Str =
+    each("2027-01-02,dee@dunmore.example,spoke", "2026-01-01,dee@dunmore.example,opt out")
+  expect calls(book_with([call_back, lapsing])) == [acme, birch, corner, elm]
+}
+
+test "a contact can be named with no activity, but nobody for activity that's still to come" {
+  var book = book_with(["2027-01-03,pat@mail.example,opt out"])
+  book.record(january(7), "al@bakery.example", "webinar")
+  expect calls(book) == [acme, birch, elm]
+  book.add_contact("Zoe@Bakery.example", "")
+  expect calls(book) == [acme, birch, "Corner Bakery: zoe@bakery.example new", elm]
 }

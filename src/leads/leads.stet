@@ -1,10 +1,12 @@
 // Bands sales prospects by company fit and fading interest.
 //
 // Make a Book from a Playbook. Add the companies, and then their contacts and what people did, by
-// hand or with leads/sheets. `book.rank(today)` then returns a Lead for each company.
+// hand or with leads/sheets. `book.rank(today)` then returns a Lead for each company. With the
+// team's outreach recorded too, `book.calls(today)` says whom to ring.
 
 pub module
 
+import ./account
 import ./assessment
 import ./bands
 import ./book
@@ -47,6 +49,8 @@ pub type Contribution = scoring.Contribution
 pub type Reason = scoring.Reason
 pub type Repeats = scoring.Repeats
 pub type Roles = scoring.Roles
+pub type Call = book.Call
+pub type Why = account.Why
 
 // How a call can fail.
 pub type BadPlaybook = playbook.BadPlaybook

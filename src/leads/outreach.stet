@@ -34,3 +34,36 @@ pub data Row { address: Text, day: DayNumber, outcome: Outcome }
 
 // An opt-out counts whatever its date, so that a mistyped one never gets that person called.
 pub fn Row.counts_on(self, today: DayNumber) -> Bool { @day <= today or @outcome is :opt_out }
+
+// Returns the day after the last that this call rests its company, which may be beyond the
+// calendar.
+pub fn Row.rest_end(self) -> i128 {
+  match @outcome {
+    :rest(days) => i128(@day) + days
+    :call_back(until) => until
+    :customer | :opt_out => @day
+  }
+}
+
+pub fn Row.rests_on(self, day: DayNumber) -> Bool { @day <= day < @rest_end() }
+
+// Returns the addresses of those who have opted out.
+pub fn opted_out(rows: [Row]) -> Set<Text> {
+  Set.of(rows.filter(row => row.outcome is :opt_out).map(row => row.address))
+}
+
+// Returns the rests, and the call backs that haven't lapsed. One lapses once its address has a
+// later row or opts out.
+pub fn in_force(rows: [Row]) -> List<Row> {
+  gone = opted_out(rows)
+  var last_days = Map<Text, DayNumber>()
+  for row in rows {
+    last_days[row.address] = max(row.day, last_days.get(row.address) else row.day)
+  }
+
+  rows.filter(row => match row.outcome {
+    :rest(_) => true
+    :call_back(_) => last_days.get(row.address) == row.day and not gone.has(row.address)
+    :customer | :opt_out => false
+  })
+}

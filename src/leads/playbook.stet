@@ -63,6 +63,9 @@ internal spec fn Playbook.is_indexed_by(self, positions: Map<Text, Size>) -> Boo
     }
 }
 
+// Says that the action at this position wakes a resting company.
+internal fn Playbook.wakes_on(self, action: Size) -> Bool { @actions.get(action)?.wakes == true }
+
 // Returns each rest's length by the `name_key` of its outcome.
 internal fn Playbook.rest_days(self) -> Map<Text, RestDays> {
   Map.of(@rests, rest => (unicode.name_key(rest.outcome), rest.days))
