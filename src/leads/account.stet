@@ -13,6 +13,11 @@ pub Why is Json {
   follow_up as "follow up"
 }
 
+// Why one that isn't cold is held back from it.
+pub type WhyHeld = customer | resting | nobody_to_call
+
+pub WhyHeld is Json { nobody_to_call as "nobody to call" }
+
 // One of a company's contacts, or someone else there who has activity.
 pub data Person { address: Text, is_contact: Bool, events: List<Event> }
 
@@ -77,6 +82,43 @@ pub fn Account.pick(self, playbook: Playbook, is_cold: Bool, day: DayNumber) -> 
   best = choices.min_by(person => (-person.worth(playbook, day), person.address[..]))
     else panic("a company is listed only if there's someone to name")
   Pick { address: best.address, why }
+}
+
+// This is for a company that isn't cold, and isn't up for a call.
+pub fn Account.why_held(self, day: DayNumber) -> WhyHeld {
+  if @is_customer { return :customer }
+  if @last_resting_call(day) is none { :nobody_to_call } else { :resting }
+}
+
+// Returns the first day from `today` on which a company that goes cold on `cold_day` is up for a
+// call, or none if it never is.
+pub fn Account.back_on(
+  self,
+  playbook: Playbook,
+  cold_day: DayNumber,
+  today: DayNumber,
+) -> DayNumber? {
+  if @is_customer { return none }
+  due = @first_call_back().map(first => max(first.until, today))
+  free = @first_free_day(playbook, today)
+  if @people.is_empty() or free >= cold_day { return due }
+  if due is some(day) and day < free { day } else { DayNumber(free) }
+}
+
+// A rest needn't be waited out if someone did a waking action after that call.
+fn Account.first_free_day(self, playbook: Playbook, today: DayNumber) -> i128 {
+  woke = @people
+    .flat_map(person => person.events)
+    .filter(event => playbook.wakes_on(event.action))
+    .map(event => event.day)
+    .max()
+
+  var free = i128(today)
+  for row in @rows {
+    if woke is not some(day) or day <= row.day { free = max(free, row.rest_end()) }
+  }
+
+  free
 }
 
 data CallBack { until: DayNumber, address: Text }

@@ -5,7 +5,7 @@ part calling
 import json { Json }
 import time { Date, DayNumber }
 import unicode { name_key }
-import ./account { Account, Person, Why }
+import ./account { Account, Person, Why, WhyHeld }
 import ./assessment { Assessment }
 import ./forecast { NoSuchDay }
 import ./interest { Event }

@@ -46,22 +46,39 @@ pub data Call is Json { lead: Lead, email: Text, role: Text?, why: Why, until: D
 // `rank`'s.
 pub fn Book.calls(self, today: Date) -> List<Call> fails BeyondCalendar {
   directory = @directory()
-  var calls = List<Call>()
-  for lead in @rank(today) {
-    known = @account_of(name_key(lead.company), directory, today.day_number())
-    is_cold = lead.assessment.decline is none
-    pick = known.pick(@playbook, is_cold, today.day_number()) else continue
-    calls.push(Call {
-      lead,
-      email: pick.address,
-      role: @contacts.get(pick.address)?.role,
-      why: pick.why,
-      until: pick.until.map(day => Date.from_day_number(day)),
-    })
-  }
-
+  var calls = @rank(today).filter_map(lead => @call_of(lead, directory, today.day_number()))
   calls.sort_by(call => call.until?.day_number() else Int.max_value())
   calls
+}
+
+fn Book.call_of(self, lead: Lead, directory: Directory, today: DayNumber) -> Call? {
+  known = @account_of(name_key(lead.company), directory, today)
+  pick = try known.pick(@playbook, is_cold: lead.assessment.decline is none, day: today)
+  Call {
+    lead,
+    email: pick.address,
+    role: @contacts.get(pick.address)?.role,
+    why: pick.why,
+    until: pick.until.map(day => Date.from_day_number(day)),
+  }
+}
+
+// `back_on` is the first day that the company would be up for a call with no new activity or
+// outreach, or none if it never would.
+pub data Held is Json { lead: Lead, why: WhyHeld, back_on: Date? }
+
+// Returns every company that's neither cold nor on the call list, in `rank`'s order.
+pub fn Book.held(self, today: Date) -> List<Held> fails BeyondCalendar {
+  directory = @directory()
+  @rank(today).filter_map(lead => @held_of(lead, directory, today.day_number()))
+}
+
+fn Book.held_of(self, lead: Lead, directory: Directory, today: DayNumber) -> Held? {
+  cold_day = (try lead.assessment.decline).cold_on.day_number()
+  known = @account_of(name_key(lead.company), directory, today)
+  if known.why(@playbook, false, today) is not none { return none }
+  back_on = known.back_on(@playbook, cold_day, today).map(day => Date.from_day_number(day))
+  Held { lead, why: known.why_held(today), back_on }
 }
 
 // The contacts' addresses and the outreach, by the key of the company that they belong to now.

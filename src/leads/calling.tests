@@ -1,6 +1,7 @@
 import time { Date }
 import ./book { Book }
-import ./samples { demo_book }
+import ./outreach { Rest }
+import ./samples { demo_book, demo_playbook }
 import ./sheets
 
 fn january(day: time.Day) -> Date { Date { year: 2027, month: 1, day } }
@@ -128,4 +129,44 @@ test "a contact can be named with no activity, but nobody for activity that's st
   expect calls(book) == [acme, birch, elm]
   book.add_contact("Zoe@Bakery.example", "")
   expect calls(book) == [acme, birch, "Corner Bakery: zoe@bakery.example new", elm]
+}
+
+fn held(book: Book) -> List<Text> {
+  book.held(today).map(hold => {
+    "{hold.lead.company}: {hold.why.name} {hold.back_on.map(day => "{day}") else "-"}"
+  })
+}
+
+test "a late contact takes their outreach with them" {
+  var book = demo_book()
+  book.record_outreach(january(5), "kim@birch.example", "spoke")
+  expect held(book) == ["Birch Labs: resting 2027-01-19"]
+  expect calls(book) == [acme, corner, elm]
+
+  book.add_contact("kim@birch.example", "Acme Freight", "Legal")
+  expect held(book) == ["Acme Freight: resting 2027-01-19"]
+  expect calls(book) == [birch, corner, elm]
+}
+
+// Elm Analytics goes cold on the 13th.
+test "a company that goes cold comes back only for a call back" {
+  expect held(book_with(["2026-12-29,eli@elm.example,spoke"]))
+    == ["Elm Analytics: resting 2027-01-12"]
+  expect held(book_with(["2026-12-30,eli@elm.example,spoke"])) == ["Elm Analytics: resting -"]
+  expect held(book_with(["2027-01-06,eli@elm.example,call back,9999-12-31"]))
+    == ["Elm Analytics: resting 9999-12-31"]
+}
+
+test "a resting company with nobody to name never comes back" {
+  book = book_with(["2027-01-05,pat@mail.example,no answer", "2027-01-05,pat@mail.example,opt out"])
+  expect held(book) == ["Corner Bakery: resting -"]
+}
+
+test "a rest may outlast the calendar" {
+  var playbook = demo_playbook()
+  playbook.rests = [Rest { outcome: "never", days: Int.max_value() }]
+  var book = demo_book(playbook)
+  book.record_outreach(today, "ann@acme.example", "never")
+  expect held(book) == ["Acme Freight: resting -"]
+  expect book.calls(Date { year: 9999, month: 12, day: 31 }).is_empty()
 }

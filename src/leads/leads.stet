@@ -51,6 +51,8 @@ pub type Repeats = scoring.Repeats
 pub type Roles = scoring.Roles
 pub type Call = book.Call
 pub type Why = account.Why
+pub type Held = book.Held
+pub type WhyHeld = account.WhyHeld
 
 // How a call can fail.
 pub type BadPlaybook = playbook.BadPlaybook
