@@ -2,7 +2,8 @@
 
 A library, and a small command, that tell a sales team which companies to call first. It combines
 colleagues' activity, lets the points fade, and holds each score under the company's fit. Each
-company gets a band, its strongest reasons, and the days on which it will drop and go cold.
+company gets a band, its strongest reasons, and the days on which it will drop and go cold. Given
+the calls that the team has made, it also says whom to ring today.
 
 ## The command
 
@@ -28,6 +29,49 @@ An address that belongs to no company stops the run, unless you pass `--skip-unm
 each such row on standard error. The exit code is 1 for a mistake in the data, 2 for a bad option or
 a file that can't be read, and 3 if output or a warning was lost.
 
+## Whom to call today
+
+    tmp/main calls demo --on 2027-01-06
+
+also reads outreach.csv, takes the same options, and prints
+
+    Company          Band  Score  Call                 Role         Why        Strongest reasons
+    Dunmore Systems  cold      0  dee@dunmore.example  executive    call back
+    Acme Freight     hot      80  ann@acme.example     operations   woken      demo request +40, pricing page +16, 3 roles +12, others +12
+    Birch Labs       warm     30  jonas@birch.example  engineering  follow up  webinar +26, pricing page +4
+
+Each row of outreach.csv has one of these outcomes:
+
+| Outcome | What it does |
+|-|-|
+| One in the playbook's `rest_days` | Rests the company for that many days, starting on its date |
+| `call back` | Rests the company up to the day before `until`, and is due from then on. It lapses, with its rest, once that address has a later-dated row or opts out |
+| `customer` | Keeps the company off the list for good, whatever is due |
+| `opt out` | That person is never named, though their activity still scores |
+
+An opt-out counts whatever its date. Other rows after the day are left out, and standard error says
+how many. A company that isn't a customer is listed for the first of these that applies:
+
+| Why | When | Who is named |
+|-|-|-|
+| `call back` | One is due, even if the company is cold or resting | That person. Of several, the earliest `until`, and then the first address |
+| `woken` | It's resting and isn't cold, but someone who hasn't opted out did a `wake_on` action, dated after every call whose rest covers the day | The best of those people |
+| `follow up`, or `new` if it has no rows but opt-outs | It's neither cold nor resting, and has someone to name | The best of its contacts and others with activity |
+
+The best person is the one whose own activity is worth most that day, with no ceiling. Ties go to
+the first address. Call backs come first, from the earliest `until`, and otherwise the order is
+`rank`'s. With `--held`, it shows every other company that isn't cold:
+
+    Company        Band  Score  Why       Back on
+    Corner Bakery  cool     25  resting   2027-01-16
+    Elm Analytics  cool     10  customer  -
+
+Why is the first that applies of `customer`, `resting` and `nobody to call`. Back on is the first
+day that the company would be listed with no new activity or outreach, or `-` if it never would.
+
+In JSON, a call has `lead` as `rank` prints it, `email`, `role`, `why`, and for a call back `until`.
+A held company has `lead`, `why` and `back_on`. What the table shows as `-` is left out.
+
 ## The folder
 Copy [demo/](demo) to start. The files are UTF-8, and dates look like 2027-01-31.
 
@@ -36,6 +80,7 @@ Copy [demo/](demo) to start. The files are UTF-8, and dates look like 2027-01-31
 | companies.csv | `company`, each attribute that the profile asks about, and optionally `domains`, with spaces between |
 | contacts.csv | `email`, `company` and `role`. A blank company is found by the address's domain |
 | activity.csv | `date`, `email`, `action`, and optionally `activity_id`. Someone who isn't a contact is matched by domain |
+| outreach.csv | `date`, `email`, `outcome`, and optionally `until`, which a call back needs and no other row may have. Addresses are matched as for activity. Only `calls` reads it |
 
 If exports may overlap, give each activity an id. A row with the id, date, address and action of an
 accepted one is a repeat, and counts toward nothing. Standard error says how many there were. The
@@ -58,6 +103,9 @@ warning.
   count. An action's faded points are added up, and then rounded down.
 - `extra_roles`, which is optional, is earned in the same way by each job role after the first, and
   fades from that role's latest activity.
+- `outreach` is optional, and so is each of its parts. `rest_days` gives each of the team's outcomes
+  a rest of 1 day or more. None may be blank, or match another or one of the three that are built
+  in. `wake_on` lists the actions that wake a resting company.
 
 ## The library
 Add it to a Stet program with `stet add PATH/src/leads sales/leads`. It reads no files and no clock.
@@ -70,11 +118,20 @@ Add it to a Stet program with `stet add PATH/src/leads sales/leads`. It reads no
     book.record(today, "ann@acme.example", "demo request")
     for lead in book.rank(today) { Console.print("{lead.company} is {lead.assessment.band}") }
 
-A contact may be added after their activity. It then counts toward their company, with their role,
-as if they'd been added first. Activity that was refused as unmatched has to be recorded again.
+    for call in book.calls(today) { Console.print("Ring {call.email}") }
+    book.record_outreach(today, "ann@acme.example", "spoke")
+    for hold in book.held(today) { Console.print("{hold.lead.company} is {hold.why.name}") }
+
+A contact may be added after their activity and outreach. Those then count toward their company,
+with their role, as if they'd been added first. Anything that was refused as unmatched has to be
+recorded again, **even an opt-out**.
 
 `record` takes an id as an optional last argument, and returns `:added` or `:repeat`.
 `book.repeat_count` is the number of repeats so far, including those read from CSV.
+
+`record_outreach` takes a call back's `until` as its last argument. `count_outreach_after` is the
+number of rows that a day's lists leave out. A playbook that's built in code has `rests`, and
+`wakes: true` on each action that wakes a company.
 
 [demo/example.stet](demo/example.stet) is a whole program. [leads.stet](src/leads/leads.stet) lists
 the types, and [sheets.stet](src/leads/sheets.stet) fills a Book from CSV text.

@@ -11,7 +11,7 @@ import ./leads/sheets
 import ./report
 
 // Bands sales prospects by company fit and fading interest. FOLDER holds playbook.json,
-// companies.csv, contacts.csv and activity.csv.
+// companies.csv, contacts.csv and activity.csv, and for calls, outreach.csv.
 data Options {
   on: time.Date?,        // the day to score, if it isn't today
   skip_unmatched: Bool,  // list and skip people who belong to no company
@@ -22,6 +22,11 @@ data Options {
 type Command =
   | rank(folder: cli.File)                    // list every company, in the order to call them
   | explain(folder: cli.File, company: Text)  // show all that goes into one company's score
+  | calls(folder: cli.File, CallsOptions)     // list whom to call, given the calls so far
+
+data CallsOptions {
+  held: Bool,  // list the companies that are held back instead
+}
 
 Options is cli.Cli { on as "--on DATE", command as "COMMAND" }
 
@@ -70,10 +75,15 @@ fn local_date() -> time.Date { zone.local(system.time_zone()).to_local(Clock.now
 fn run(options: Options) -> Text {
   today = options.on else local_date()
   folder = match options.command {
-    :rank(given) | :explain(given, _) => given
+    :rank(given) | :explain(given, _) | :calls(given, _) => given
   }
 
-  book = load_book(folder.path(), if options.skip_unmatched { :skip } else { :refuse })
+  unmatched: sheets.Unmatched = if options.skip_unmatched { :skip } else { :refuse }
+  var book = load_book(folder.path(), unmatched)
+  if options.command is :calls(_, _) {
+    add_rows(folder.path(), "outreach.csv", text => sheets.add_outreach(edit book, text, unmatched))
+  }
+
   if book.repeat_count > 0 {
     warn("left out {book.repeat_count.with_noun("repeated activity", "repeated activities")}")
   }
@@ -83,11 +93,20 @@ fn run(options: Options) -> Text {
     warn("left out {later.with_noun("activity", "activities")} after {today}")
   }
 
+  later_rows = book.count_outreach_after(today)
+  if later_rows > 0 {
+    warn("left out {later_rows.with_noun("outreach row", "outreach rows")} after {today}")
+  }
+
   match options.command {
     :rank(_) if options.json => json.encode(book.rank(today)) + "\n"
     :rank(_) => report.ranking(book.rank(today))
     :explain(_, company) if options.json => json.encode(book.lead(company, today)) + "\n"
     :explain(_, company) => report.explanation(book.lead(company, today))
+    :calls(_, CallsOptions { held: true }) if options.json => json.encode(book.held(today)) + "\n"
+    :calls(_, CallsOptions { held: true }) => report.held_list(book.held(today))
+    :calls(_, _) if options.json => json.encode(book.calls(today)) + "\n"
+    :calls(_, _) => report.call_list(book.calls(today))
   }
 }
 

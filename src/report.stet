@@ -1,11 +1,11 @@
 // How the command shows leads.
 import printf
 import unicode
-import ./leads/leads { Assessment, Fit, Lead, Reason }
+import ./leads/leads { Assessment, Call, Fit, Held, Lead, Reason }
 
 const reasons_shown = 3
 
-// Returns the call list, with a row for each company.
+// Returns a table with a row for each company.
 pub fn ranking(leads: [Lead]) -> Text {
   var rows: List<List<Text>> = [
     ["Company", "Band", "Score", "Fit", "Drops on", "Cold on", "Strongest reasons"],
@@ -25,6 +25,42 @@ fn ranking_row(lead: Lead) -> List<Text> {
     standing.decline.map(decline => "{decline.cold_on}") else "-",
     reasons_in_brief(standing),
   ]
+}
+
+pub fn call_list(calls: [Call]) -> Text {
+  var rows: List<List<Text>> = [
+    ["Company", "Band", "Score", "Call", "Role", "Why", "Strongest reasons"],
+  ]
+  for call in calls {
+    standing = call.lead.assessment
+    rows.push([
+      call.lead.company,
+      standing.band,
+      "{standing.score}",
+      call.email,
+      call.role else "-",
+      call.why.name.replace("_", " "),
+      reasons_in_brief(standing),
+    ])
+  }
+
+  unicode.format_table(rows, [:left, :left, :right])
+}
+
+pub fn held_list(holds: [Held]) -> Text {
+  var rows: List<List<Text>> = [["Company", "Band", "Score", "Why", "Back on"]]
+  for hold in holds {
+    standing = hold.lead.assessment
+    rows.push([
+      hold.lead.company,
+      standing.band,
+      "{standing.score}",
+      hold.why.name.replace("_", " "),
+      hold.back_on.map(day => "{day}") else "-",
+    ])
+  }
+
+  unicode.format_table(rows, [:left, :left, :right])
 }
 
 fn reasons_in_brief(standing: Assessment) -> Text {

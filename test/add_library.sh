@@ -32,6 +32,8 @@ END
 stet run > printed
 diff - printed <<'END'
 Acme is warm
+Ring ann@acme.example
+Acme is resting
 line 2: "x@y" belongs to no company
 END
 
