@@ -1,6 +1,7 @@
 #!/usr/bin/env python3
 # Ranks 50,000 companies with a million activities, a fifth of them at one company, and checks the
-# promises on what the built program prints. It runs in an empty folder.
+# promises on what the built program prints. Then it does the same for both lists of `calls`, with
+# 200,000 outreach rows. It runs in an empty folder.
 import datetime
 import json
 import os
@@ -9,6 +10,7 @@ import subprocess
 
 COMPANIES = 50_000
 ACTIVITIES = 1_000_000
+OUTREACH_ROWS = 200_000
 ROLES = ["finance", "design", "legal", "sales", ""]
 TODAY = datetime.date(2027, 1, 6)
 
@@ -23,6 +25,7 @@ playbook = {
     "fades": {"weekly": [{"under_days": 7 * n + 7, "percent": 100 - 4 * n} for n in range(25)]},
     "actions": actions,
     "extra_roles": {"points": 5, "fade": "weekly"},
+    "outreach": {"rest_days": {"no answer": 2, "spoke": 14, "said no": 90}, "wake_on": ["action 7"]},
 }
 os.mkdir("team")
 with open("team/playbook.json", "w") as out:
@@ -67,6 +70,43 @@ for company, standing in before.items():
     assert (band == "band 0") == (later >= decline["cold_on"]), company
     drops_on_the_day += decline["drops_on"] == later
 assert drops_on_the_day > 0
+
+# A fifth of the outreach is at one company too, which is no customer and has no opt-outs.
+outreach, opted_out, customers = [], set(), set()
+for n in range(OUTREACH_ROWS):
+    company = 99 if n % 5 == 0 else random.randrange(100, COMPANIES)
+    email = f"p{random.randrange(len(ROLES))}@c{company}.example"
+    day = TODAY - datetime.timedelta(random.randrange(120))
+    outcomes = ["no answer", "spoke", "said no", "call back"] * 3 + ["opt out", "customer"]
+    outcome = random.choice(outcomes[:4] if company == 99 else outcomes)
+    until = day + datetime.timedelta(random.randrange(1, 150)) if outcome == "call back" else ""
+    outreach.append(f"{day},{email},{outcome},{until}\n")
+    if outcome == "opt out":
+        opted_out.add(email)
+    if outcome == "customer":
+        customers.add(f"Company {company}")
+with open("team/outreach.csv", "w") as out:
+    out.write("date,email,outcome,until\n")
+    out.writelines(outreach)
+
+
+def calls(day, *options):
+    command = [os.environ["PROGRAM"], "calls", "team", "--json", "--on", day, *options]
+    rows = json.loads(subprocess.run(command, check=True, stdout=subprocess.PIPE).stdout)
+    return {row["lead"]["company"]: row for row in rows}
+
+
+listed, held, listed_later = calls(str(TODAY)), calls(str(TODAY), "--held"), calls(later)
+assert {call["why"] for call in listed.values()} == {"call back", "woken", "follow up", "new"}
+for company, call in [*listed.items(), *listed_later.items()]:
+    assert company not in customers and call["email"] not in opted_out, call
+not_cold = [company for company, standing in before.items() if "decline" in standing]
+assert list(held) == [company for company in not_cold if company not in listed]
+assert any(hold.get("back_on") == later for hold in held.values())
+for company, hold in held.items():
+    back_on = hold.get("back_on", "never")
+    if later <= back_on:
+        assert (company in listed_later) == (later == back_on), hold
 
 # With ids, and half of the rows pasted in again, the leads are the same.
 with open("team/activity.csv") as source:
