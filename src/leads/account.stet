@@ -2,7 +2,7 @@
 import json { Json }
 import time { DayNumber }
 import ./interest { Event }
-import ./outreach { Row }
+import ./outreach { Row, has_opted_out, is_in_force }
 import ./playbook { Playbook }
 
 // Why a company is on the call list.
@@ -21,6 +21,68 @@ pub WhyHeld is Json { nobody_to_call as "nobody to call" }
 // One of a company's contacts, or someone else there who has activity.
 pub data Person { address: Text, is_contact: Bool, events: List<Event> }
 
+// The rule for the call list, in terms of all of a company's people and rows.
+pub spec fn why_listed(
+  playbook: Playbook,
+  people: [Person],
+  rows: [Row],
+  is_cold: Bool,
+  today: DayNumber,
+) -> Why? {
+  if outreach.is_customer(rows, today) { return none }
+  if rows.any(row => is_due(row, rows, today)) { return :call_back }
+  if is_cold { return none }
+  if is_resting(rows, today) {
+    return if people.any(person => wakes(playbook, person, rows, today)) { :woken } else { none }
+  }
+
+  if not people.any(person => may_be_named(person, rows, today)) { return none }
+  if rows.any(row => row.day <= today and row.outcome is not :opt_out) { :follow_up } else { :new }
+}
+
+pub spec fn is_due(row: Row, rows: [Row], today: DayNumber) -> Bool {
+  is_in_force(row, rows, today) and row.outcome is :call_back(until) and until <= today
+}
+
+spec fn is_resting_call(row: Row, rows: [Row], today: DayNumber) -> Bool {
+  is_in_force(row, rows, today) and match row.outcome {
+    :rest(days) => today - row.day < days
+    :call_back(until) => today < until
+    :customer | :opt_out => false
+  }
+}
+
+pub spec fn is_resting(rows: [Row], today: DayNumber) -> Bool {
+  any row in rows { is_resting_call(row, rows, today) }
+}
+
+spec fn wakes(playbook: Playbook, person: Person, rows: [Row], today: DayNumber) -> Bool {
+  not has_opted_out(person.address, rows) and any event in person.events {
+    event.day <= today and playbook.wakes_on(event.action) and every row in rows {
+      if is_resting_call(row, rows, today) { row.day < event.day }
+    }
+  }
+}
+
+spec fn may_be_named(person: Person, rows: [Row], today: DayNumber) -> Bool {
+  not has_opted_out(person.address, rows)
+    and (person.is_contact or any event in person.events { event.day <= today })
+}
+
+pub spec fn has_nothing_new(
+  people: [Person],
+  rows: [Row],
+  today: DayNumber,
+  later: DayNumber,
+) -> Bool {
+  (every row in rows {
+    row.day <= today or row.day > later or row.outcome is :opt_out
+  })
+    and every person in people {
+      every event in person.events { event.day <= today or event.day > later }
+    }
+}
+
 // What's known of a company on one day. It can be asked about that day, or about a later one as if
 // nothing new had happened.
 pub type Account {
@@ -31,19 +93,45 @@ pub type Account {
 }
 
 pub fn Account.known_on(people: [Person], rows: [Row], today: DayNumber) -> Account {
-  known = rows.filter(row => row.counts_on(today))
-  gone = outreach.opted_out(known)
+  claim result.is_of(people, rows, today)
+
+  gone = outreach.opted_out(rows)
   Account {
-    is_customer: known.any(row => row.outcome is :customer),
-    was_called: known.any(row => row.outcome is not :opt_out),
-    rows: outreach.in_force(known),
+    is_customer: rows.any(row => row.day <= today and row.outcome is :customer),
+    was_called: rows.any(row => row.day <= today and row.outcome is not :opt_out),
+    rows: outreach.in_force(rows, today),
     people: people
-      .map(person => person.known_on(today))
-      .filter(
-        person => (person.is_contact or not person.events.is_empty())
-          and not gone.has(person.address)
-      ),
+      .filter(person => person.is_known_on(today) and not gone.has(person.address))
+      .map(person => person.known_on(today)),
   }
+}
+
+pub spec fn Account.is_of(self, people: [Person], rows: [Row], today: DayNumber) -> Bool {
+  @is_customer == outreach.is_customer(rows, today)
+    and @was_called == rows.any(row => row.day <= today and row.outcome is not :opt_out)
+    and (every row in @rows { rows.has(row) and is_in_force(row, rows, today) })
+    and (every row in rows {
+      if is_in_force(row, rows, today) { @rows.has(row) }
+    })
+    and (every known in @people {
+      any person in people {
+        may_be_named(person, rows, today) and is_past_of(known, person, today)
+      }
+    })
+    and every person in people {
+      if may_be_named(person, rows, today) {
+        any known in @people { is_past_of(known, person, today) }
+      }
+    }
+}
+
+spec fn is_past_of(known: Person, person: Person, today: DayNumber) -> Bool {
+  known.address == person.address
+    and known.events == person.events.filter(event => event.day <= today)
+}
+
+fn Person.is_known_on(self, today: DayNumber) -> Bool {
+  @is_contact or @events.any(event => event.day <= today)
 }
 
 fn Person.known_on(self, today: DayNumber) -> Person {
@@ -56,6 +144,8 @@ fn Person.known_on(self, today: DayNumber) -> Person {
 
 // Returns the first reason that applies, or none if the company isn't up for a call.
 pub fn Account.why(self, playbook: Playbook, is_cold: Bool, day: DayNumber) -> Why? {
+  claim result == @exact_why(playbook, is_cold, day)
+
   if @is_customer { return none }
   if @first_call_back() is some(first) and first.until <= day { return :call_back }
   if is_cold { return none }
@@ -66,11 +156,59 @@ pub fn Account.why(self, playbook: Playbook, is_cold: Bool, day: DayNumber) -> W
   if @people.is_empty() { none } else if @was_called { :follow_up } else { :new }
 }
 
+pub spec fn Account.exact_why(self, playbook: Playbook, is_cold: Bool, day: DayNumber) -> Why? {
+  if @is_customer { return none }
+  if @rows.any(row => row.outcome is :call_back(until) and until <= day) { return :call_back }
+  if is_cold { return none }
+  if @rows.any(row => row.rests_on(day)) {
+    return if @people.any(person => @is_woken_by(playbook, person, day)) { :woken } else { none }
+  }
+
+  if @people.is_empty() { none } else if @was_called { :follow_up } else { :new }
+}
+
+spec fn Account.is_woken_by(self, playbook: Playbook, person: Person, day: DayNumber) -> Bool {
+  any event in person.events {
+    playbook.wakes_on(event.action) and every row in @rows {
+      if row.rests_on(day) { row.day < event.day }
+    }
+  }
+}
+
+// An account follows the rule on its own day, and on any later one until there's something new.
+pub proof fn an_account_follows_the_rule(
+  known: Account,
+  playbook: Playbook,
+  people: [Person],
+  rows: [Row],
+  today: DayNumber,
+  later: DayNumber,
+  is_cold: Bool,
+) {
+  require known.is_of(people, rows, today),
+    today <= later,
+    has_nothing_new(people, rows, today, later)
+
+  claim known.exact_why(playbook, is_cold, later)
+    == why_listed(playbook, people, rows, is_cold, later)
+}
+
 // `until` is the day that a call back fell due.
 pub data Pick { address: Text, why: Why, until: DayNumber? = none }
 
 // Returns whom to ring, or none if the company isn't up for a call.
 pub fn Account.pick(self, playbook: Playbook, is_cold: Bool, day: DayNumber) -> Pick? {
+  claim result?.why == @exact_why(playbook, is_cold, day)
+  claim if result is some(chosen) {
+    if chosen.why == :call_back {
+      any row in @rows {
+        row.address == chosen.address and row.outcome is :call_back(_)
+      }
+    } else {
+      any person in @people { person.address == chosen.address }
+    }
+  }
+
   why = try @why(playbook, is_cold, day)
   if why == :call_back {
     first = @first_call_back() else panic("a call back is due")
@@ -98,6 +236,15 @@ pub fn Account.back_on(
   cold_day: DayNumber,
   today: DayNumber,
 ) -> DayNumber? {
+  proved require every row in @rows { row.day <= today }
+
+  claim result is not some(back) or back >= today
+  claim every day: DayNumber {
+    if day >= today and (result is not some(back) or day <= back) {
+      (@exact_why(playbook, day >= cold_day, day) is not none) == (result == day)
+    }
+  }
+
   if @is_customer { return none }
   due = @first_call_back().map(first => max(first.until, today))
   free = @first_free_day(playbook, today)
@@ -107,23 +254,51 @@ pub fn Account.back_on(
 
 // A rest needn't be waited out if someone did a waking action after that call.
 fn Account.first_free_day(self, playbook: Playbook, today: DayNumber) -> i128 {
-  woke = @people
-    .flat_map(person => person.events)
-    .filter(event => playbook.wakes_on(event.action))
-    .map(event => event.day)
-    .max()
+  proved require every row in @rows { row.day <= today }
 
-  var free = i128(today)
-  for row in @rows {
-    if woke is not some(day) or day <= row.day { free = max(free, row.rest_end()) }
+  claim result >= today
+  claim every day: DayNumber {
+    if day >= today {
+      (day >= result)
+        == (not @rows.any(row => row.rests_on(day))
+          or @people.any(person => @is_woken_by(playbook, person, day)))
+    }
   }
 
-  free
+  woke = @last_waking_day(playbook)
+  unanswered = @rows.filter(row => woke is not some(day) or day <= row.day)
+  max(unanswered.map(row => row.rest_end()).max() else today, today)
+}
+
+fn Account.last_waking_day(self, playbook: Playbook) -> DayNumber? {
+  claim if result is some(last) {
+    any person in @people {
+      any event in person.events { playbook.wakes_on(event.action) and event.day == last }
+    }
+  }
+
+  claim every person in @people {
+    every event in person.events {
+      if playbook.wakes_on(event.action) { result is some(last) and event.day <= last }
+    }
+  }
+
+  @people.filter_map(person => person.last_waking_day(playbook)).max()
 }
 
 data CallBack { until: DayNumber, address: Text }
 
 fn Account.first_call_back(self) -> CallBack? {
+  claim if result is some(first) {
+    any row in @rows {
+      row.address == first.address and row.outcome == :call_back(first.until)
+    }
+  }
+
+  claim every row in @rows {
+    if row.outcome is :call_back(until) { result is some(first) and first.until <= until }
+  }
+
   call_backs = @rows.filter_map(row => {
     :call_back(until) = row.outcome else return none
     CallBack { until, address: row.address }
@@ -135,7 +310,19 @@ fn Account.first_call_back(self) -> CallBack? {
 // Returns the date of the latest call whose rest covers `day`, or none if the company isn't
 // resting.
 fn Account.last_resting_call(self, day: DayNumber) -> DayNumber? {
+  claim if result is some(last) {
+    any row in @rows { row.rests_on(day) and row.day == last }
+  }
+
+  claim every row in @rows {
+    if row.rests_on(day) { result is some(last) and row.day <= last }
+  }
+
   @rows.filter(row => row.rests_on(day)).map(row => row.day).max()
+}
+
+fn Person.last_waking_day(self, playbook: Playbook) -> DayNumber? {
+  @events.filter(event => playbook.wakes_on(event.action)).map(event => event.day).max()
 }
 
 fn Person.woke_after(self, playbook: Playbook, called: DayNumber) -> Bool {

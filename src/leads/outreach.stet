@@ -47,23 +47,65 @@ pub fn Row.rest_end(self) -> i128 {
 
 pub fn Row.rests_on(self, day: DayNumber) -> Bool { @day <= day < @rest_end() }
 
+pub spec fn has_opted_out(address: Str, rows: [Row]) -> Bool {
+  any row in rows { row.address == address and row.outcome is :opt_out }
+}
+
+pub spec fn is_customer(rows: [Row], today: DayNumber) -> Bool {
+  any row in rows { row.outcome is :customer and row.day <= today }
+}
+
+// Says that a row is a rest, or a call back that hasn't lapsed. One lapses once its address has a
+// later row or opts out.
+pub spec fn is_in_force(row: Row, rows: [Row], today: DayNumber) -> Bool {
+  row.day <= today and match row.outcome {
+    :rest(_) => true
+    :call_back(_) => not has_opted_out(row.address, rows) and not any other in rows {
+      other.address == row.address and row.day < other.day <= today
+    }
+    :customer | :opt_out => false
+  }
+}
+
 // Returns the addresses of those who have opted out.
 pub fn opted_out(rows: [Row]) -> Set<Text> {
+  claim every address: Text { result.has(address) == has_opted_out(address, rows) }
+
   Set.of(rows.filter(row => row.outcome is :opt_out).map(row => row.address))
 }
 
-// Returns the rests, and the call backs that haven't lapsed. One lapses once its address has a
-// later row or opts out.
-pub fn in_force(rows: [Row]) -> List<Row> {
-  gone = opted_out(rows)
-  var last_days = Map<Text, DayNumber>()
-  for row in rows {
-    last_days[row.address] = max(row.day, last_days.get(row.address) else row.day)
+pub fn in_force(rows: [Row], today: DayNumber) -> List<Row> {
+  claim every row in result { rows.has(row) and is_in_force(row, rows, today) }
+  claim every row in rows {
+    if is_in_force(row, rows, today) { result.has(row) }
   }
 
-  rows.filter(row => match row.outcome {
-    :rest(_) => true
-    :call_back(_) => last_days.get(row.address) == row.day and not gone.has(row.address)
-    :customer | :opt_out => false
-  })
+  gone = opted_out(rows)
+  latest = last_days(rows, today)
+  rows.filter(
+    row => row.day <= today and match row.outcome {
+      :rest(_) => true
+      :call_back(_) => latest.get(row.address) == row.day and not gone.has(row.address)
+      :customer | :opt_out => false
+    }
+  )
+}
+
+// Returns the date of each address's latest row, up to `today`.
+fn last_days(rows: [Row], today: DayNumber) -> Map<Text, DayNumber> {
+  claim every row in rows {
+    row.day > today or (result.get(row.address) is some(last) and row.day <= last)
+  }
+
+  claim every address, last in result {
+    last <= today and any row in rows { row.address == address and row.day == last }
+  }
+
+  var latest = Map<Text, DayNumber>()
+  for row in rows {
+    if row.day > today { continue }
+    latest[row.address] = max(row.day, latest.get(row.address) else row.day)
+  }
+
+  latest
 }
