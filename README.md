@@ -137,7 +137,7 @@ number of rows that a day's lists leave out. A playbook that's built in code has
 the types, and [sheets.stet](src/leads/sheets.stet) fills a Book from CSV text.
 
 ## What's proved
-These hold for every playbook and all activity, in calls that return.
+These hold for every playbook and all activity and outreach, in calls that return.
 
 Of each lead that `rank` or `lead` returns:
 - It's the assessment of that company's own fit and activity, on the day that was asked for.
@@ -165,8 +165,19 @@ Of a Book:
 - A contact is never refused as unmatched if their address belongs to a company.
 - A company or a contact is kept as it was given, and never takes a domain or a contact from another
   company.
-- A company, a contact or an activity that's refused leaves the Book as it was.
+- An outreach row is refused just if its outcome is unknown, its `until` is wrong or its address
+  belongs to no company. Otherwise it's kept as it was given.
+- A company, a contact, an activity or an outreach row that's refused leaves the Book as it was.
 - `count_after` is the number of activities that are dated after the day.
+
+Of the lists that `calls` and `held` return:
+- Someone whose opt-out was accepted is never named, whatever its date. A company with a `customer`
+  row up to the day is never on the call list.
+- A company is on the call list just if one of the reasons above applies, and has the first that
+  does. The person who's named belongs to it. Which of its people that is, is only tested.
+- A company is held just if it's neither cold nor on the call list. Its Why is only tested.
+- With no activity or outreach dated in between, a held company is on the call list on its Back on
+  day and no sooner, or never if it has none.
 
 Of the files and the command:
 - The Book gets one call for each row that's read from CSV. A refusal stops the reading, unless you
@@ -178,18 +189,21 @@ Of the files and the command:
 The proofs take names to match when Stet's `unicode.name_key` says that they do.
 
 ## What's checked at run time
-- A playbook's bands, fade tables and ranges, and that no two of its actions have names that match.
-  `from_json` refuses a bad one, and code that builds one panics.
+- A playbook's bands, fade tables, outcomes and ranges, and that no two of its actions have names
+  that match. `from_json` refuses a bad one, and code that builds one panics.
 - Indexes and sums. That nothing panics is only tested.
 
 ## What's only tested
-Generated cases are compared with three separate models:
+Generated cases are compared with four separate models:
 - One company, day by day: the exact points, that all of its activity up to the day is scored, the
   bonus for roles, and each reason's `counted`, `over_cap`, `latest` and names of roles. The same
   cases test that doing more never lowers a score.
 - Several companies, with domains, ids and unmatched people, in any order and spelling: which
   refusal a call gets, and each company's figures.
 - The profile: which criteria a company meets, and so its fit.
+- Both lists of `calls`: who is named and their role, the order, that no company is there twice, why
+  one is held, and the count of rows after the day. The same cases test that neither list changes
+  with the order of the rows, a repeated row or a late contact.
 
 Other tests cover:
 - That the leads are the same in every detail, whenever each contact is added. Only which activity
@@ -201,6 +215,6 @@ Other tests cover:
 - That a forecast is refused only if it would be after the year 9999.
 - That a new project can add the library, and run the example above.
 - Size: a script ranks 50,000 companies with a million activities, which takes about 2.5 seconds and
-  200 MB, or 3.5 seconds and 320 MB with ids and half a million repeats. Another checks that long
-  lists in the playbook, such as 500 actions or 5,000 words, take at most a few times as long as
-  short ones.
+  200 MB, or 3.5 seconds and 320 MB with ids and half a million repeats. With 200,000 outreach rows,
+  `calls` takes about 3.5 seconds and 260 MB. Another script checks that long lists in the playbook,
+  such as 500 actions or 5,000 words, take `rank` at most a few times as long as short ones.

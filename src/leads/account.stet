@@ -40,7 +40,7 @@ pub spec fn why_listed(
   if rows.any(row => row.day <= today and row.outcome is not :opt_out) { :follow_up } else { :new }
 }
 
-pub spec fn is_due(row: Row, rows: [Row], today: DayNumber) -> Bool {
+spec fn is_due(row: Row, rows: [Row], today: DayNumber) -> Bool {
   is_in_force(row, rows, today) and row.outcome is :call_back(until) and until <= today
 }
 
@@ -52,7 +52,7 @@ spec fn is_resting_call(row: Row, rows: [Row], today: DayNumber) -> Bool {
   }
 }
 
-pub spec fn is_resting(rows: [Row], today: DayNumber) -> Bool {
+spec fn is_resting(rows: [Row], today: DayNumber) -> Bool {
   any row in rows { is_resting_call(row, rows, today) }
 }
 
@@ -83,16 +83,90 @@ pub spec fn has_nothing_new(
     }
 }
 
+// `until` is the day that a call back fell due.
+pub data Pick { address: Text, why: Why, until: DayNumber? = none }
+
+// Returns whom to ring, or none if the company isn't up for a call.
+pub fn pick(
+  playbook: Playbook,
+  people: [Person],
+  rows: [Row],
+  is_cold: Bool,
+  today: DayNumber,
+) -> Pick? {
+  claim result?.why == why_listed(playbook, people, rows, is_cold, today)
+  claim if result is some(chosen) { not has_opted_out(chosen.address, rows) }
+  claim if result is some(chosen) {
+    (any row in rows { row.address == chosen.address })
+      or any person in people { person.address == chosen.address }
+  }
+
+  known = Account.known_on(people, rows, today)
+  proof an_account_follows_the_rule(known, playbook, people, rows, today, today, is_cold)
+  known.pick(playbook, is_cold, today)
+}
+
+pub data Hold { why: WhyHeld, back_on: DayNumber? }
+
+// This is for a company that isn't cold until `cold_day`. Returns none if it's up for a call.
+pub fn hold(
+  playbook: Playbook,
+  people: [Person],
+  rows: [Row],
+  cold_day: DayNumber,
+  today: DayNumber,
+) -> Hold? {
+  claim (result is none) == (why_listed(playbook, people, rows, false, today) is not none)
+  claim if result is some(held) {
+    comes_back_on(held.back_on, playbook, people, rows, cold_day, today)
+  }
+
+  known = Account.known_on(people, rows, today)
+  proof an_account_follows_the_rule(known, playbook, people, rows, today, today, false)
+  if known.why(playbook, false, today) is not none { return none }
+  prove every day: DayNumber {
+    if day >= today and has_nothing_new(people, rows, today, day) {
+      known.exact_why(playbook, day >= cold_day, day)
+        == why_listed(playbook, people, rows, day >= cold_day, day)
+    }
+  } by {
+    if day >= today and has_nothing_new(people, rows, today, day) {
+      an_account_follows_the_rule(known, playbook, people, rows, today, day, day >= cold_day)
+    }
+  }
+
+  Hold { why: known.why_held(today), back_on: known.back_on(playbook, cold_day, today) }
+}
+
+// Says that with nothing new, a company is listed on `back_on` and no sooner, or never if that's
+// none.
+pub spec fn comes_back_on(
+  back_on: DayNumber?,
+  playbook: Playbook,
+  people: [Person],
+  rows: [Row],
+  cold_day: DayNumber,
+  today: DayNumber,
+) -> Bool {
+  (back_on is not some(back) or back >= today) and every day: DayNumber {
+    if day >= today
+        and (back_on is not some(back) or day <= back)
+        and has_nothing_new(people, rows, today, day) {
+      (why_listed(playbook, people, rows, day >= cold_day, day) is not none) == (back_on == day)
+    }
+  }
+}
+
 // What's known of a company on one day. It can be asked about that day, or about a later one as if
 // nothing new had happened.
-pub type Account {
+type Account {
   is_customer: Bool,
   was_called: Bool,
   rows: List<Row>,       // its rests, and its call backs that haven't lapsed
   people: List<Person>,  // those who may be named
 }
 
-pub fn Account.known_on(people: [Person], rows: [Row], today: DayNumber) -> Account {
+fn Account.known_on(people: [Person], rows: [Row], today: DayNumber) -> Account {
   claim result.is_of(people, rows, today)
 
   gone = outreach.opted_out(rows)
@@ -106,7 +180,7 @@ pub fn Account.known_on(people: [Person], rows: [Row], today: DayNumber) -> Acco
   }
 }
 
-pub spec fn Account.is_of(self, people: [Person], rows: [Row], today: DayNumber) -> Bool {
+spec fn Account.is_of(self, people: [Person], rows: [Row], today: DayNumber) -> Bool {
   @is_customer == outreach.is_customer(rows, today)
     and @was_called == rows.any(row => row.day <= today and row.outcome is not :opt_out)
     and (every row in @rows { rows.has(row) and is_in_force(row, rows, today) })
@@ -143,7 +217,7 @@ fn Person.known_on(self, today: DayNumber) -> Person {
 }
 
 // Returns the first reason that applies, or none if the company isn't up for a call.
-pub fn Account.why(self, playbook: Playbook, is_cold: Bool, day: DayNumber) -> Why? {
+fn Account.why(self, playbook: Playbook, is_cold: Bool, day: DayNumber) -> Why? {
   claim result == @exact_why(playbook, is_cold, day)
 
   if @is_customer { return none }
@@ -156,7 +230,7 @@ pub fn Account.why(self, playbook: Playbook, is_cold: Bool, day: DayNumber) -> W
   if @people.is_empty() { none } else if @was_called { :follow_up } else { :new }
 }
 
-pub spec fn Account.exact_why(self, playbook: Playbook, is_cold: Bool, day: DayNumber) -> Why? {
+spec fn Account.exact_why(self, playbook: Playbook, is_cold: Bool, day: DayNumber) -> Why? {
   if @is_customer { return none }
   if @rows.any(row => row.outcome is :call_back(until) and until <= day) { return :call_back }
   if is_cold { return none }
@@ -176,7 +250,7 @@ spec fn Account.is_woken_by(self, playbook: Playbook, person: Person, day: DayNu
 }
 
 // An account follows the rule on its own day, and on any later one until there's something new.
-pub proof fn an_account_follows_the_rule(
+proof fn an_account_follows_the_rule(
   known: Account,
   playbook: Playbook,
   people: [Person],
@@ -193,11 +267,7 @@ pub proof fn an_account_follows_the_rule(
     == why_listed(playbook, people, rows, is_cold, later)
 }
 
-// `until` is the day that a call back fell due.
-pub data Pick { address: Text, why: Why, until: DayNumber? = none }
-
-// Returns whom to ring, or none if the company isn't up for a call.
-pub fn Account.pick(self, playbook: Playbook, is_cold: Bool, day: DayNumber) -> Pick? {
+fn Account.pick(self, playbook: Playbook, is_cold: Bool, day: DayNumber) -> Pick? {
   claim result?.why == @exact_why(playbook, is_cold, day)
   claim if result is some(chosen) {
     if chosen.why == :call_back {
@@ -223,19 +293,14 @@ pub fn Account.pick(self, playbook: Playbook, is_cold: Bool, day: DayNumber) -> 
 }
 
 // This is for a company that isn't cold, and isn't up for a call.
-pub fn Account.why_held(self, day: DayNumber) -> WhyHeld {
+fn Account.why_held(self, day: DayNumber) -> WhyHeld {
   if @is_customer { return :customer }
   if @last_resting_call(day) is none { :nobody_to_call } else { :resting }
 }
 
 // Returns the first day from `today` on which a company that goes cold on `cold_day` is up for a
 // call, or none if it never is.
-pub fn Account.back_on(
-  self,
-  playbook: Playbook,
-  cold_day: DayNumber,
-  today: DayNumber,
-) -> DayNumber? {
+fn Account.back_on(self, playbook: Playbook, cold_day: DayNumber, today: DayNumber) -> DayNumber? {
   proved require every row in @rows { row.day <= today }
 
   claim result is not some(back) or back >= today

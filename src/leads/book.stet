@@ -5,7 +5,7 @@ part calling
 import json { Json }
 import time { Date, DayNumber }
 import unicode { name_key }
-import ./account { Account, Person, Why, WhyHeld }
+import ./account { Person, Why, WhyHeld }
 import ./assessment { Assessment }
 import ./forecast { NoSuchDay }
 import ./interest { Event }
@@ -30,7 +30,7 @@ pub type Book {
 }
   // What's kept for speed agrees with the playbook.
   claim @playbook.is_indexed_by(@action_positions)
-  claim identical(@rest_days, @playbook.rest_days())
+  claim @playbook.has_rest_days(@rest_days)
   claim identical(@rubric, Rubric.new(@playbook.profile))
   // A company is kept under its own name, so no two have names that match.
   claim every key, company in @companies { name_key(company.name) == key }

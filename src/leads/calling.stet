@@ -6,6 +6,39 @@ part of book
 // recorded in any order, and count toward the same company as that address's activity.
 pub fn Book.record_outreach(edit self, date: Date, email: Str, outcome: Str, until: Date? = none)
     fails Refusal {
+  spec key = name_key(outcome)
+  spec is_known =
+    key == "call back" or key == "customer" or key == "opt out" or (old @rest_days).has(key)
+  spec has_right_until = if key == "call back" {
+    until is some(due) and due.day_number() > date.day_number()
+  } else {
+    until is none
+  }
+
+  // A row is refused only for its outcome, its `until` or its address. The last is the one refusal
+  // that can be skipped, so it's never given for a row that has another mistake.
+  claim succeeds == (is_known and has_right_until and (old self).owner(name_key(email)) is not none)
+  claim if fails :unmatched(_) { is_known and has_right_until }
+  claim if fails { identical(self, old self) }
+
+  // It's kept as it was given, and nothing else changes.
+  claim if succeeds {
+    @outreach.last() is some(added)
+      and @outreach == old @outreach + [added]
+      and added.address == name_key(email)
+      and added.day == date.day_number()
+      and match added.outcome {
+        :rest(days) => @rest_days.get(key) == days
+        :call_back(due) => key == "call back" and until?.day_number() == due
+        :customer => key == "customer"
+        :opt_out => key == "opt out"
+      }
+      and (added.outcome is :opt_out) == (key == "opt out")
+      and (added.outcome is :customer) == (key == "customer")
+  }
+
+  claim identical(self, Book { ..old self, outreach: @outreach })
+
   row = Row {
     address: name_key(email),
     day: date.day_number(),
@@ -45,15 +78,67 @@ pub data Call is Json { lead: Lead, email: Text, role: Text?, why: Why, until: D
 // Returns the call list. Call backs come first, from the earliest, and otherwise the order is
 // `rank`'s.
 pub fn Book.calls(self, today: Date) -> List<Call> fails BeyondCalendar {
+  // Nobody who has opted out is named, whatever the opt-out's date, and no customer is listed.
+  claim if succeeds {
+    every call in result {
+      every row in @outreach {
+        (row.outcome is not :opt_out or row.address != call.email)
+          and (row.outcome is not :customer
+            or row.day > today.day_number()
+            or @owner(row.address) != name_key(call.lead.company))
+      }
+    }
+  }
+
+  // The person who's named belongs to that company.
+  claim if succeeds {
+    every call in result { @owner(call.email) == name_key(call.lead.company) }
+  }
+
+  // The list has just those of `rank`'s leads that the rule gives a reason for.
+  claim if succeeds {
+    every call in result {
+      @is_lead_on(today, call.lead) and @why_listed(call.lead, today) == call.why
+    }
+  }
+
+  claim if succeeds {
+    if @rank(today) returns leads {
+      every lead in leads {
+        @why_listed(lead, today) is none or any call in result { call.lead == lead }
+      }
+    }
+  }
+
   directory = @directory()
-  var calls = @rank(today).filter_map(lead => @call_of(lead, directory, today.day_number()))
-  calls.sort_by(call => call.until?.day_number() else Int.max_value())
-  calls
+  ranked = @rank(today)
+  calls = ranked.filter_map(lead => @call_of(lead, directory, today))
+  prove every lead in ranked {
+    @why_listed(lead, today) is none or any call in calls { call.lead == lead }
+  }
+
+  calls.sorted_by(call => call.until?.day_number() else Int.max_value())
 }
 
-fn Book.call_of(self, lead: Lead, directory: Directory, today: DayNumber) -> Call? {
-  known = @account_of(name_key(lead.company), directory, today)
-  pick = try known.pick(@playbook, is_cold: lead.assessment.decline is none, day: today)
+fn Book.call_of(self, lead: Lead, directory: Directory, today: Date) -> Call? {
+  proved require @has_directory(directory)
+
+  claim result?.why == @why_listed(lead, today)
+  claim if result is some(call) {
+    call.lead == lead
+      and @owner(call.email) == name_key(lead.company)
+      and not outreach.has_opted_out(call.email, @outreach)
+  }
+
+  key = name_key(lead.company)
+  is_cold = lead.assessment.decline is none
+  pick = try account.pick(
+    @playbook,
+    @people_of(key, directory),
+    directory.rows_of(key),
+    is_cold,
+    today.day_number(),
+  )
   Call {
     lead,
     email: pick.address,
@@ -69,22 +154,133 @@ pub data Held is Json { lead: Lead, why: WhyHeld, back_on: Date? }
 
 // Returns every company that's neither cold nor on the call list, in `rank`'s order.
 pub fn Book.held(self, today: Date) -> List<Held> fails BeyondCalendar {
+  claim if succeeds {
+    every hold in result { @is_lead_on(today, hold.lead) and @is_held_on(today, hold) }
+  }
+
+  claim if succeeds {
+    if @rank(today) returns leads {
+      every lead in leads {
+        lead.assessment.decline is none
+          or @why_listed(lead, today) is not none
+          or any hold in result { hold.lead == lead }
+      }
+    }
+  }
+
   directory = @directory()
-  @rank(today).filter_map(lead => @held_of(lead, directory, today.day_number()))
+  @rank(today).filter_map(lead => @held_of(lead, directory, today))
 }
 
-fn Book.held_of(self, lead: Lead, directory: Directory, today: DayNumber) -> Held? {
+fn Book.held_of(self, lead: Lead, directory: Directory, today: Date) -> Held? {
+  proved require @has_directory(directory)
+
+  claim (result is none)
+    == (lead.assessment.decline is none or @why_listed(lead, today) is not none)
+  claim if result is some(hold) { hold.lead == lead and @is_held_on(today, hold) }
+
   cold_day = (try lead.assessment.decline).cold_on.day_number()
-  known = @account_of(name_key(lead.company), directory, today)
-  if known.why(@playbook, false, today) is not none { return none }
-  back_on = known.back_on(@playbook, cold_day, today).map(day => Date.from_day_number(day))
-  Held { lead, why: known.why_held(today), back_on }
+  key = name_key(lead.company)
+  hold = try account.hold(
+    @playbook,
+    @people_of(key, directory),
+    directory.rows_of(key),
+    cold_day,
+    today.day_number(),
+  )
+  Held { lead, why: hold.why, back_on: hold.back_on.map(day => Date.from_day_number(day)) }
+}
+
+// This is the day of return as a caller meets it. `hold` is from `held(today)` and `lead` is the
+// same company's from `rank(later)`, with nothing dated between the two days. By the claims of
+// `calls`, it's on that day's list just if `why_listed` gives a reason.
+pub proof fn a_held_company_comes_back(
+  book: Book,
+  hold: Held,
+  today: Date,
+  lead: Lead,
+  later: Date,
+) {
+  spec key = name_key(lead.company)
+  spec first_day = today.day_number()
+  spec later_day = later.day_number()
+
+  require book.is_lead_on(today, hold.lead), book.is_held_on(today, hold)
+  require book.is_lead_on(later, lead), lead.company == hold.lead.company, first_day <= later_day
+  require hold.back_on is not some(back) or later_day <= back.day_number()
+
+  // Nothing is new, either for the lists or for the score.
+  require account.has_nothing_new(book.people_at(key), book.rows_at(key), first_day, later_day)
+  require book.companies.get(key) is some(company)
+    and every event in book.events_of(company) { event.day <= first_day or event.day > later_day }
+
+  claim (book.why_listed(lead, later) is not none) == (hold.back_on == later)
+
+  a_leads_forecast_comes_true(book, hold.lead, today, lead, later)
+}
+
+spec fn Book.why_listed(self, lead: Lead, today: Date) -> Why? {
+  key = name_key(lead.company)
+  account.why_listed(
+    @playbook,
+    @people_at(key),
+    @rows_at(key),
+    lead.assessment.decline is none,
+    today.day_number(),
+  )
+}
+
+spec fn Book.is_held_on(self, today: Date, hold: Held) -> Bool {
+  key = name_key(hold.lead.company)
+  @why_listed(hold.lead, today) is none
+    and hold.lead.assessment.decline is some(decline)
+    and account.comes_back_on(
+      hold.back_on?.day_number(),
+      @playbook,
+      @people_at(key),
+      @rows_at(key),
+      decline.cold_on.day_number(),
+      today.day_number(),
+    )
+}
+
+// The outreach of the addresses that belong to a company now.
+spec fn Book.rows_at(self, key: Text) -> [Row] {
+  @outreach.filter(row => @owner(row.address) == key)
+}
+
+spec fn Book.contacts_at(self, key: Text) -> [Text] {
+  @contacts.keys().filter(address => @owner(address) == key)
+}
+
+// Everyone at a company who has activity, and then its other contacts.
+spec fn Book.people_at(self, key: Text) -> [Person] {
+  company = @companies.get(key) else return []
+  active = company.deeds_by_address.entry_list().map(person => Person {
+    address: person.key,
+    is_contact: @contacts.has(person.key),
+    events: person.value.map(deed => Event { day: deed.day, action: deed.action }),
+  })
+
+  quiet = @contacts_at(key).filter(address => not company.deeds_by_address.has(address))
+  active + quiet.map(address => Person { address, is_contact: true, events: [] })
 }
 
 // The contacts' addresses and the outreach, by the key of the company that they belong to now.
 type Directory { contacts: Map<Text?, List<Text>>, outreach: Map<Text?, List<Row>> }
 
+fn Directory.contacts_of(self, key: Text) -> [Text] { @contacts.get(key) else [] }
+fn Directory.rows_of(self, key: Text) -> [Row] { @outreach.get(key) else [] }
+
+spec fn Book.has_directory(self, directory: Directory) -> Bool {
+  every key: Text {
+    directory.contacts_of(key) == @contacts_at(key) and directory.rows_of(key) == @rows_at(key)
+  }
+}
+
 fn Book.directory(self) -> Directory {
+  claim @has_directory(result)
+
   Directory {
     contacts: @contacts.keys().group_by(address => @owner_key(address)),
     outreach: @outreach.group_by(row => @owner_key(row.address)),
@@ -93,19 +289,19 @@ fn Book.directory(self) -> Directory {
 
 fn Book.owner_key(self, address: Str) -> Text? { @find_owner(address) }
 
-fn Book.account_of(self, key: Text, directory: Directory, today: DayNumber) -> Account {
-  people = @people_of(@companies[key], directory.contacts.get(key) else [])
-  Account.known_on(people, directory.outreach.get(key) else [], today)
-}
+fn Book.people_of(self, key: Text, directory: Directory) -> List<Person> {
+  proved require @has_directory(directory)
 
-// Returns everyone at a company who has activity, and then its other contacts.
-fn Book.people_of(self, company: Company, contacts: [Text]) -> List<Person> {
+  claim result == @people_at(key)
+  claim every person in result { @owner(person.address) == key }
+
+  company = @companies[key]
   active = company.deeds_by_address.map((address, deeds) => Person {
     address,
     is_contact: @contacts.has(address),
     events: deeds.map(deed => Event { day: deed.day, action: deed.action }),
   })
 
-  quiet = contacts.filter(address => not company.deeds_by_address.has(address))
+  quiet = directory.contacts_of(key).filter(address => not company.deeds_by_address.has(address))
   active + quiet.map(address => Person { address, is_contact: true, events: [] })
 }

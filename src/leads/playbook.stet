@@ -68,7 +68,16 @@ internal fn Playbook.wakes_on(self, action: Size) -> Bool { @actions.get(action)
 
 // Returns each rest's length by the `name_key` of its outcome.
 internal fn Playbook.rest_days(self) -> Map<Text, RestDays> {
+  claim @has_rest_days(result)
+
   Map.of(@rests, rest => (unicode.name_key(rest.outcome), rest.days))
+}
+
+internal spec fn Playbook.has_rest_days(self, rest_days: Map<Text, RestDays>) -> Bool {
+  (every rest in @rests { rest_days.has(unicode.name_key(rest.outcome)) })
+    and every key, days in rest_days {
+      any rest in @rests { unicode.name_key(rest.outcome) == key and rest.days == days }
+    }
 }
 
 pub type BadPlaybook =
