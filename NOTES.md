@@ -2,7 +2,8 @@
 
 ## Open questions about the spec
 1. May a row of outreach.csv leave off its `until` cell? The ticket's cases mix rows of three and
-   four cells, so it may, if `until` is the last column. Any other row of the wrong length is refused.
+   four cells, so it may, if `until` is the last column. Any other row of the wrong length is
+   refused.
 2. Should Back on allow for rows and activity that are already in the files, but dated after the
    day? It doesn't. They count as new, as they do for the day that a company goes cold.
 

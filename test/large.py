@@ -25,7 +25,10 @@ playbook = {
     "fades": {"weekly": [{"under_days": 7 * n + 7, "percent": 100 - 4 * n} for n in range(25)]},
     "actions": actions,
     "extra_roles": {"points": 5, "fade": "weekly"},
-    "outreach": {"rest_days": {"no answer": 2, "spoke": 14, "said no": 90}, "wake_on": ["action 7"]},
+    "outreach": {
+        "rest_days": {"no answer": 2, "spoke": 14, "said no": 90},
+        "wake_on": ["action 7"],
+    },
 }
 os.mkdir("team")
 with open("team/playbook.json", "w") as out:
