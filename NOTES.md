@@ -1,11 +1,7 @@
 # Notes
 
 ## Open questions about the spec
-1. May a row of outreach.csv leave off its `until` cell? The ticket's cases mix rows of three and
-   four cells, so it may, if `until` is the last column. Any other row of the wrong length is
-   refused.
-2. Should Back on allow for rows and activity that are already in the files, but dated after the
-   day? It doesn't. They count as new, as they do for the day that a company goes cold.
+None.
 
 ## Rules that must always hold
 1. No amount of activity lifts a company past the ceiling set by its fit.
@@ -23,6 +19,9 @@
 10. Someone who has opted out is never named, and a customer is never up for a call.
 11. With nothing new, a held company comes back on the day given and no sooner.
 12. Neither the order of outreach rows nor a repeated row changes the call list or the held list.
+13. Fast tracks never add up. However many are in force, their extra points take a company no
+    further than the start of the highest of their bands.
+14. With no fast track in force, every answer is what it would be if the playbook had none.
 
 ## Other rules that a user would notice
 - The fit is itself the ceiling, and adds no points. A perfect company with no interest is cold.
@@ -46,6 +45,12 @@
   bad bands or fades do, and `Actions.of` returns none instead.
 - A blank role, and an action with 0 points, earn no bonus for roles.
 - The most recently active role is the one that earns no bonus.
+- A fast track's points are interest like any other. So the fit's ceiling takes away what's above
+  it, and what it hides counts when equal scores are ranked.
+- A fast track's points are outside its action's cap and fade. It may outlast the action's own
+  points, and it doesn't make an action with 0 points earn the bonus for roles.
+- A fast track to the lowest band is accepted, and earns nothing.
+- A fast track doesn't wake a resting company. Only `wake_on` does.
 - An activity is refused first for an unknown action, then for another activity's id, and then as
   unmatched. One that's skipped or refused doesn't use up its id.
 - A row of empty cells is passed over.
@@ -59,6 +64,9 @@
 - If a company wouldn't go cold by 9999-12-31, its lead, the whole ranking and both lists of
   `calls` are refused, and the failure names it. If there are several, one is named.
 - Points and thresholds in a playbook are at most 1,000,000, so that no sum can overflow.
+- An outreach row may leave off its `until` cell, if that's the last column. Any other row of the
+  wrong length is refused.
+- Back on ignores rows and activity that are dated after the day, as the day of going cold does.
 - An outreach row is refused first for its outcome, then for its `until`, and then as unmatched. One
   that's dated after the day is checked like any other.
 - A row that's dated after the day, and isn't an opt-out, makes no customer and lapses no call back.
@@ -69,4 +77,4 @@
 - A `wake_on` action wakes a company even if it's worth no points, or has faded.
 - A contact can be named with no activity. Someone who isn't a contact needs activity up to the day,
   or a call back that's due.
-- A rest has no upper limit.
+- Neither a rest nor a fast track has an upper limit on its days.
