@@ -22,6 +22,12 @@ fn has_distinct_names(bands: [Band]) -> Bool {
   Map.of(bands, band => (name_key(band.name), ())).size == bands.size
 }
 
+// Returns the `min_score` of the band with this name, ignoring case and outer spaces.
+pub fn start_of(bands: Bands, name: Str) -> Points? {
+  key = name_key(name)
+  bands.first_where(band => name_key(band.name) == key)?.min_score
+}
+
 // Returns the position of the highest band that the score reaches.
 pub fn level_of(bands: Bands, score: Int) -> Size {
   require score >= 0

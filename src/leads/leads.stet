@@ -24,6 +24,8 @@ pub type Actions = playbook.Actions
 pub type Action = playbook.Action
 pub type Reward = playbook.Reward
 pub type Cap = playbook.Cap
+pub type FastTrack = playbook.FastTrack
+pub type FastTrackDays = playbook.FastTrackDays
 pub type Fade = fade.Fade
 pub type Step = fade.Step
 pub type Days = fade.Days

@@ -1,7 +1,7 @@
 // Everything that a sales team decides, and how it's read from JSON.
 import json { Json }
 import unicode
-import ./bands { Bands, Points }
+import ./bands { Bands, Points, start_of }
 import ./fade { Fade }
 import ./outreach { Rest, RestDays, Rests }
 import ./profile { Profile }
@@ -16,8 +16,14 @@ pub spec fn Reward.allows(self, total: Int) -> Bool {
   if @max_count is some(cap) { total <= cap * @points } else { true }
 }
 
+pub type FastTrackDays = Int where it >= 1
+
+// For this many days, starting on an activity's date, a company earns whatever extra points bring
+// it up to the start of the band with this name.
+pub data FastTrack { band: Text, days: FastTrackDays }
+
 // An action that `wakes` puts a resting company back on the call list.
-pub data Action { name: Text, reward: Reward, wakes: Bool = false }
+pub data Action { name: Text, reward: Reward, wakes: Bool = false, fast_track: FastTrack? = none }
 
 // Actions are matched whatever their case, so "demo" beside "Demo" would give one action two caps.
 pub type Actions = List<Action> where has_distinct_names(it), "two actions have the same name"
@@ -34,6 +40,17 @@ pub data Playbook {
   actions: Actions,
   extra_roles: Reward? = none,  // for each job role that shows interest, after the first
   rests: Rests = [],
+} where find_unknown_band(bands, actions) is none, "a fast track has an unknown band"
+
+// Returns the first band that a fast track names and that isn't listed.
+fn find_unknown_band(bands: Bands, actions: [Action]) -> Text? {
+  for action in actions {
+    if action.fast_track is some(track) and start_of(bands, track.band) is none {
+      return track.band
+    }
+  }
+
+  none
 }
 
 // Returns the position of the action with this name, ignoring case and outer spaces.
@@ -85,6 +102,8 @@ pub type BadPlaybook =
   | repeated_action(Text)
   | unknown_wake_action(Text)
   | bad_outcome(Text)
+  | unknown_band(Text)
+  | fast_track_on_roles
 
 BadPlaybook is Shown {
   fn text(self) -> Text {
@@ -94,6 +113,8 @@ BadPlaybook is Shown {
       :unknown_wake_action(name) => "wake_on has \"{name}\", which isn't in actions"
       :bad_outcome(name) if unicode.name_key(name).is_empty() => "an outcome needs a name"
       :bad_outcome(name) => "the outcome \"{name}\" is built in, or is listed twice"
+      :unknown_band(name) => "a fast track has the band \"{name}\", which isn't in bands"
+      :fast_track_on_roles => "extra_roles can't have a fast track"
     }
   }
 }
@@ -108,7 +129,13 @@ data PlaybookFile is Json {
   outreach: OutreachEntry = OutreachEntry {},
 }
 
-data RewardEntry is Json { points: Points, fade: Text, max_count: Cap? = none }
+data RewardEntry is Json {
+  points: Points,
+  fade: Text,
+  max_count: Cap? = none,
+  fast_track: FastTrack? = none,  // only for an action
+}
+
 data OutreachEntry is Json { rest_days: Map<Text, RestDays> = Map(), wake_on: List<Text> = [] }
 
 // Unknown fields are refused, so that a misspelled cap can't go unnoticed.
@@ -119,9 +146,12 @@ pub fn Playbook.from_json(source: [u8]) -> Playbook fails json.Error | BadPlaybo
   for name, entry in file.actions {
     key = unicode.name_key(name)
     if not keys.add(key) { fail BadPlaybook.repeated_action(name) }
-    actions.push(Action { name, reward: file.reward(entry), wakes: waking_keys.has(key) })
+    reward = file.reward(entry)
+    actions.push(Action { name, reward, wakes: waking_keys.has(key), fast_track: entry.fast_track })
   }
 
+  if find_unknown_band(file.bands, actions) is some(name) { fail BadPlaybook.unknown_band(name) }
+  if file.extra_roles?.fast_track is not none { fail BadPlaybook.fast_track_on_roles }
   for name in file.outreach.wake_on {
     if not keys.has(unicode.name_key(name)) { fail BadPlaybook.unknown_wake_action(name) }
   }

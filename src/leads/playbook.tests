@@ -1,3 +1,6 @@
+import sim
+import tasks
+
 const demo: [u8] = embed "../../demo/playbook.json"
 
 // Returns the message with which the demo's playbook is refused after one change to it.
@@ -86,4 +89,43 @@ test "a playbook that's built in code can't have a bad outcome" {
   rests = ["spoke", each("", "Spoke ", "opt out")].map(outcome => Rest { outcome, days: 1 })
   expect Rests.of(rests) is none
   expect Rests.of(copy rests[..1]) is not none
+}
+
+test "an action may have a fast track, whose band matches whatever its case" {
+  whole = Playbook.from_json(demo)
+  expect whole.actions.all(action => action.fast_track is none)
+
+  var expected = copy whole
+  expected.actions[4].fast_track = FastTrack { band: " Warm ", days: 1 }
+  tracked = demo.replace(`"points": 0`, `"fast_track": {"band": " Warm ", "days": 1}, "points": 0`)
+  expect Playbook.from_json(tracked) == expected
+  expect start_of(whole.bands, " Warm ") == 30
+}
+
+fn track_refusal(track: Str) -> Text {
+  refusal(`"max_count": 1`, "\"max_count\": 1, \"fast_track\": {track}")
+}
+
+test "a mistake in a fast track is refused, and so is one on extra_roles" {
+  expect track_refusal(`{"band": "boiling", "days": 7}`)
+    == `a fast track has the band "boiling", which isn't in bands`
+  expect track_refusal(`{"band": "hot", "days": 0}`)
+    == `"actions.*.fast_track.days, line 31": must be at least 1`
+  expect track_refusal(`{"band": "hot"}`) == `"actions.*.fast_track.days, line 31": is needed`
+  expect track_refusal(`{"days": 7}`) == `"actions.*.fast_track.band, line 31": is needed`
+  expect track_refusal(`{"band": "hot", "days": 7, "points": 5}`).ends_with("isn't allowed here")
+  expect refusal(`"extra_roles": {`, `"extra_roles": {"fast_track": {"band": "hot", "days": 7}, `)
+    == "extra_roles can't have a fast track"
+}
+
+fn with_fast_track_to(band: Str) -> Playbook {
+  var playbook = Playbook.from_json(demo)
+  playbook.actions[0].fast_track = FastTrack { band, days: 7 }
+  playbook
+}
+
+test "a playbook that's built in code can't have a fast track to an unknown band" {
+  sim.allow_panics(1)
+  expect tasks.isolated(() => with_fast_track_to("HOT")) succeeds
+  expect tasks.isolated(() => with_fast_track_to("boiling")) fails tasks.StopReport { .. }
 }
