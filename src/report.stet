@@ -140,6 +140,7 @@ fn details(reason: Reason) -> Text {
       "{repeats.counted} counted{capped}, last on {repeats.latest}"
     }
     :roles(roles) => roles.names.join(", ")
+    :fast_track => "brings the points up to the start of its band"
     :fit_ceiling => "a score is never above the fit"
   }
 }
@@ -154,6 +155,7 @@ fn title(reason: Reason) -> Text {
   match reason {
     :action(repeats) => repeats.name
     :roles(roles) => "{roles.names.size} roles"
+    :fast_track => "fast track"
     :fit_ceiling => "fit ceiling"
   }
 }

@@ -64,6 +64,7 @@ spec fn is_within_cap(part: Contribution, playbook: Playbook) -> Bool {
       action.name == repeats.name and action.reward.allows(part.points)
     }
     :roles(_) => playbook.extra_roles is some(reward) and reward.allows(part.points)
+    :fast_track => part.points > 0
     :fit_ceiling => part.points < 0
   }
 }

@@ -1,5 +1,6 @@
 import ./fade
-import ./samples { demo_playbook, demo_request, pricing_page, webinar }
+import ./playbook { FastTrack }
+import ./samples { careers_page, demo_playbook, demo_request, pricing_page, webinar }
 
 fn date(day: DayNumber) -> Date { Date.from_day_number(day) }
 
@@ -38,4 +39,20 @@ test "later activity neither scores nor pushes earlier activity past a cap" {
   with_later = busy_day() + [Event { day: 5, action: demo_request }]
   expect assess(demo_playbook(), 100, with_later, date(4))
     == assess(demo_playbook(), 100, busy_day(), date(4))
+}
+
+test "when one fast track ends, a lower one that lasts longer takes over" {
+  var playbook = demo_playbook()
+  playbook.actions[pricing_page].fast_track = FastTrack { band: "hot", days: 1 }
+  playbook.actions[careers_page].fast_track = FastTrack { band: "warm", days: 200 }
+  events = [pricing_page, careers_page].map(action => Event { day: 0, action })
+  expect assess(playbook, 100, events, date(0)).decline
+    == Decline { drops_on: date(1), drops_to: "warm", cold_on: date(200) }
+}
+
+test "a fast track may outlast the calendar" {
+  var playbook = demo_playbook()
+  playbook.actions[webinar].fast_track = FastTrack { band: "hot", days: Int.max_value() }
+  expect assess(playbook, 100, busy_day(), date(0)) fails forecast.NoSuchDay {}
+  expect assess(playbook, 9, busy_day(), date(1000)).interest == 60
 }

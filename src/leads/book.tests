@@ -147,6 +147,7 @@ fn reasons(book: Book, company: Str) -> List<Text> {
   book.lead(company, today).assessment.contributions.map(part => match part.reason {
     :action(repeats) => "{repeats.name} {part.points}"
     :roles(roles) => "{roles.names.size} roles {part.points}"
+    :fast_track => "fast track {part.points}"
     :fit_ceiling => "fit ceiling {part.points}"
   })
 }

@@ -1,7 +1,8 @@
 // Turns a company's activity into signals of interest, and says what they're worth on any day.
 import time { DayNumber }
+import ./bands { Points, start_of }
 import ./fade
-import ./playbook { Playbook, Reward }
+import ./playbook { Action, FastTrackDays, Playbook, Reward }
 
 // Something that one of a company's contacts did. `action` is a position in the playbook's actions.
 pub data Event { day: DayNumber, action: Size, role: Text? = none }
@@ -11,7 +12,10 @@ pub type Source =
   | roles(List<Text>)  // the roles that showed interest, from the most recent, and then by name
 
 // The days on which a company earned one reward, from the newest.
-pub data Signal { source: Source, reward: Reward, days: List<DayNumber> }
+pub data Signal { source: Source, reward: Reward, days: List<DayNumber>, floor: Floor? = none }
+
+// What a fast track does: interest is at least `points` until the newest day is `days` old.
+pub data Floor { points: Points, days: FastTrackDays }
 
 // Returns a signal for each action that was taken, in the playbook's order, and one for the roles.
 pub fn signals_of(playbook: Playbook, events: [Event]) -> List<Signal> {
@@ -55,12 +59,19 @@ pub fn signals_of(playbook: Playbook, events: [Event]) -> List<Signal> {
       every earlier in 0..later { days[earlier] >= days[later] }
     }
 
-    signals.push(Signal { source: :action(action.name), reward: action.reward, days })
+    floor = floor_of(action, playbook)
+    signals.push(Signal { source: :action(action.name), reward: action.reward, days, floor })
     prove has_days_of(signals[signals.size - 1], events, position)
   }
 
   if role_signal(playbook, newest_first) is some(signal) { signals.push(signal) }
   signals
+}
+
+fn floor_of(action: Action, playbook: Playbook) -> Floor? {
+  track = try action.fast_track
+  points = start_of(playbook.bands, track.band) else panic("a fast track's band is listed")
+  Floor { points, days: track.days }
 }
 
 // What tells one source from another: an action's name, or none for the roles.
@@ -127,9 +138,30 @@ spec fn exact_percents(signal: Signal, day: DayNumber) -> Int {
   signal.counted_days().sum(earned => fade.percent_left(signal.reward.fade, day - earned))
 }
 
+// The points that a company's actions and roles are worth on `day`.
+pub spec fn exact_earned(signals: [Signal], day: DayNumber) -> Int {
+  signals.sum(signal => exact_worth(signal, day))
+}
+
 // The points that a company has on `day`, before its fit is considered.
 pub spec fn exact_interest(signals: [Signal], day: DayNumber) -> Int {
-  signals.sum(signal => exact_worth(signal, day))
+  max(exact_earned(signals, day), highest_floor(signals, day))
+}
+
+// Returns the points that this signal's fast track assures on `day`, or 0 if none is in force.
+fn Signal.floor_on(self, day: DayNumber) -> Points {
+  floor = @floor else return 0
+  if @days.first() is some(newest) and day - newest < floor.days { floor.points } else { 0 }
+}
+
+// Fast tracks don't add up, so only the highest counts.
+fn highest_floor(signals: [Signal], day: DayNumber) -> Points {
+  claim every signal in signals { signal.floor_on(day) <= result }
+  claim result == 0 or any signal in signals { signal.floor_on(day) == result }
+
+  var highest: Points = 0
+  for signal in signals { highest = max(highest, signal.floor_on(day)) }
+  highest
 }
 
 pub fn Signal.worth(self, day: DayNumber) -> Int {
@@ -140,12 +172,18 @@ pub fn Signal.worth(self, day: DayNumber) -> Int {
   @reward.points * percents / 100
 }
 
-pub fn interest_on(signals: [Signal], day: DayNumber) -> Int {
-  claim result == exact_interest(signals, day) and result >= 0
+fn earned_on(signals: [Signal], day: DayNumber) -> Int {
+  claim result == exact_earned(signals, day) and result >= 0
 
   var total = 0
   for signal in signals { total += signal.worth(day) }
   total
+}
+
+pub fn interest_on(signals: [Signal], day: DayNumber) -> Int {
+  claim result == exact_interest(signals, day) and result >= 0
+
+  max(earned_on(signals, day), highest_floor(signals, day))
 }
 
 pub proof fn interest_never_grows(signals: [Signal], day: DayNumber, later: DayNumber) {

@@ -2,11 +2,12 @@
 import json { Json }
 import time { DayNumber }
 import ./fade
-import ./interest { Signal, Source, exact_interest, exact_worth }
+import ./interest { Signal, Source, exact_earned, exact_interest, exact_worth }
 
 pub type Reason =
   | action(Repeats)
   | roles(Roles)  // the roles that are still interested, from the most recent
+  | fast_track    // brings the points up to the start of a band
   | fit_ceiling   // takes away the interest that's above the company's fit
 
 pub Reason is Json { tag = :member("type") }
@@ -30,18 +31,18 @@ pub fn score_on(signals: [Signal], fit: Int, day: DayNumber) -> Int {
 }
 
 // Returns everything that adds to the score or takes from it, from the strongest. Ties keep the
-// playbook's order.
+// playbook's order, and then come the roles and the fast track.
 pub fn contributions(signals: [Signal], fit: Int, day: DayNumber) -> List<Contribution> {
   claim result.sum(part => part.points) == exact_score(signals, fit, day)
   claim gains(result) == exact_interest(signals, day)
   claim is_strongest_first(result)
 
-  // Each gain is the worth of one signal, and no signal is listed twice.
+  // Each gain but the fast track's is the worth of one signal, and no signal is listed twice.
   claim every part in result {
-    if part.reason is :fit_ceiling {
-      part.points < 0
-    } else {
-      any signal in signals { is_worth_of(part, signal, day) }
+    match part.reason {
+      :fit_ceiling => part.points < 0
+      :fast_track => 0 < part.points == exact_interest(signals, day) - exact_earned(signals, day)
+      else => any signal in signals { is_worth_of(part, signal, day) }
     }
   }
 
@@ -61,7 +62,13 @@ pub fn contributions(signals: [Signal], fit: Int, day: DayNumber) -> List<Contri
     }
   }
 
-  excess = interest.interest_on(signals, day) - fit
+  total = interest.interest_on(signals, day)
+  extra = total - parts.sum(part => part.points)
+  if extra > 0 {
+    parts.push(Contribution { reason: :fast_track, points: extra })
+  }
+
+  excess = total - fit
   if excess > 0 {
     parts.push(Contribution { reason: :fit_ceiling, points: -excess })
   }
@@ -88,11 +95,11 @@ spec fn is_reason_for(reason: Reason, source: Source) -> Bool {
   match reason {
     :action(repeats) => source is :action(name) and name == repeats.name
     :roles(_) => source is :roles(_)
-    :fit_ceiling => false
+    :fast_track | :fit_ceiling => false
   }
 }
 
-// Says that no action is listed twice, and nor are the roles or the ceiling.
+// Says that no action is listed twice, and nor are the roles, the fast track or the ceiling.
 pub spec fn has_no_repeats(parts: [Contribution]) -> Bool {
   parts.all_distinct(part => part.reason.key())
 }
@@ -101,7 +108,8 @@ spec fn Reason.key(self) -> (Int, Text) {
   match self {
     :action(repeats) => (0, repeats.name)
     :roles(_) => (1, "")
-    :fit_ceiling => (2, "")
+    :fast_track => (2, "")
+    :fit_ceiling => (3, "")
   }
 }
 
