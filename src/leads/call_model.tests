@@ -7,7 +7,7 @@ import ./bands { Band }
 import ./book { Book }
 import ./fade { Step }
 import ./outreach { Rest }
-import ./playbook { Action, Playbook, Reward }
+import ./playbook { Action, FastTrack, Playbook, Reward }
 import ./profile { Profile }
 
 type Day = Int where 0 <= it <= 5
@@ -35,13 +35,22 @@ table Pause | days: Int {
   long      | 8
 }
 
+// No company fits well enough to be scorching, but a person's own points have no ceiling.
+table Heat  | min_score: Int {
+  cold      | 0
+  hot       | 10
+  scorching | 25
+}
+
+data Track { heat: Heat, days: Wait }
+
 type Result = rest(Pause) | call_back(Wait) | customer | opt_out
 
 data Deed { who: Who, day: Day, kind: Kind }
 data Ring { who: Who, day: Day, result: Result }
 
-// `contacts` has the company of each of Who, if they're a contact.
-data World { contacts: [Firm?; 4], deeds: List<Deed>, rings: List<Ring> }
+// `contacts` has the company of each of Who, if they're a contact, and `tracks` has each Kind's.
+data World { contacts: [Firm?; 4], tracks: [Track?; 3], deeds: List<Deed>, rings: List<Ring> }
 
 // By this day, everything has faded and every rest has ended.
 const end_day = 16
@@ -52,7 +61,7 @@ fn Who.email(self) -> Text { "{@name}@{@domain.name}.example" }
 fn book_of(world: World, has_late_contacts: Bool = false) -> Book {
   fade = [Step { under_days: 3, percent: 100 }, Step { under_days: 9, percent: 50 }]
   var book = Book.new(Playbook {
-    bands: [Band { name: "cold", min_score: 0 }, Band { name: "hot", min_score: 10 }],
+    bands: Heat.all.map(heat => Band { name: heat.name, min_score: heat.min_score }),
     profile: Profile { base: 15, criteria: [] },
     actions: Kind.all.map(kind => Action {
       name: kind.name,
@@ -62,6 +71,10 @@ fn book_of(world: World, has_late_contacts: Bool = false) -> Book {
         max_count: if kind == :demo { 1 } else { none },
       },
       wakes: kind.wakes,
+      fast_track: world.tracks[Int(kind)].map(track => FastTrack {
+        band: track.heat.name,
+        days: track.days,
+      }),
     }),
     rests: Pause.all.map(pause => Rest { outcome: pause.name, days: pause.days }),
   })
@@ -98,6 +111,7 @@ fn World.firm_of(self, who: Who) -> Firm { @contacts[Int(who)] else who.domain }
 fn World.up_to(self, today: Int) -> World {
   World {
     contacts: @contacts,
+    tracks: @tracks,
     deeds: @deeds.filter(deed => deed.day <= today),
     rings: @rings.filter(ring => ring.day <= today or ring.result == :opt_out),
   }
@@ -130,12 +144,20 @@ fn World.resting_rings(self, firm: Firm, day: Int) -> List<Ring> {
 }
 
 fn World.worth(self, who: Who, day: Int) -> Int {
-  Kind.all.sum(kind => {
+  var points = Kind.all.sum(kind => {
     ages = @deeds.filter(deed => deed.who == who and deed.kind == kind).map(deed => day - deed.day)
     worths =
       ages.map(age => if age < 3 { kind.points } else if age < 9 { kind.points / 2 } else { 0 })
     if kind == :demo { worths.max() else 0 } else { worths.sum() }
   })
+
+  for deed in @deeds {
+    if deed.who == who and @tracks[Int(deed.kind)] is some(track) and day < deed.day + track.days {
+      points = max(points, track.heat.min_score)
+    }
+  }
+
+  points
 }
 
 data Entry { firm: Firm, who: Who, why: Text, until: Int? = none }
@@ -263,5 +285,21 @@ test "order, repeated rows and late contacts change neither list" (
       book_of(World { ..world, rings, deeds: world.deeds.reversed() }, has_late_contacts: true)
     expect other.calls(date(today)) == book.calls(date(today))
     expect other.held(date(today)) == book.held(date(today))
+  }
+}
+
+test "with no fast track in force, both lists are as if there were none" (
+  whole: World,
+  today: Day,
+) {
+  deeds = whole.deeds.filter(deed => {
+    whole.tracks[Int(deed.kind)] is not some(track) or not deed.day <= today < deed.day + track.days
+  })
+
+  for world in stages(World { ..whole, deeds }) {
+    book = book_of(world)
+    plain = book_of(World { ..world, tracks: [none, none, none] })
+    expect book.calls(date(today)) == plain.calls(date(today))
+    expect book.held(date(today)) == plain.held(date(today))
   }
 }

@@ -5,20 +5,30 @@ import ./assessment { Assessment }
 import ./bands { Band }
 import ./book { Book }
 import ./fade { Step }
-import ./playbook { Action, Playbook, Reward }
+import ./playbook { Action, FastTrack, Playbook, Reward }
 import ./profile { Profile }
 import ./scoring { Contribution, Repeats, Roles }
 
 type Few = Int where 0 <= it <= 3
 type Day = Int where 0 <= it <= 12
+type Length = Int where 1 <= it <= 8
 type Score = Int where 0 <= it <= 60
 type Share = Int where 0 <= it <= 100
 
 // A reward keeps the higher share for 1 to 4 days, and then the lower one for as many more.
 data Rule { points: Score, cap: Few, shares: (Share, Share), lengths: (Few, Few) }
 
+// `level` is the position of a band.
+data Track { level: Few, days: Length }
+
 // Bands start at 0, and then at each of the gaps plus one above the last.
-data Setup { rules: [Rule; 2], role_rule: Rule?, gaps: (Day, Day, Score), fit: Score }
+data Setup {
+  rules: [Rule; 2],
+  tracks: [Track?; 2],
+  role_rule: Rule?,
+  gaps: (Day, Day, Score),
+  fit: Score,
+}
 
 table Person | company: Str | role: Str {
   ann        | "Acme"       | "finance"
@@ -60,6 +70,10 @@ fn book_of(setup: Setup, deeds: [Deed]) -> Book {
     actions: Kind.all.map(kind => Action {
       name: kind.name,
       reward: setup.rules[Int(kind)].reward(),
+      fast_track: setup.tracks[Int(kind)].map(track => FastTrack {
+        band: band_names[track.level].upper_ascii(),
+        days: track.days,
+      }),
     }),
     extra_roles: setup.role_rule.map(rule => rule.reward()),
   })
@@ -124,7 +138,16 @@ fn model_roles(setup: Setup, own: [Deed], day: Int) -> Contribution? {
   }
 }
 
-// Returns what each action and the roles earn, in the playbook's order.
+// Returns the start of the band of each activity's fast track that's in force.
+fn model_targets(setup: Setup, deeds: [Deed], day: Int) -> List<Int> {
+  deeds.filter_map(deed => {
+    track = try setup.tracks[Int(deed.kind)]
+    is_in_force = deed.person.company == "Acme" and deed.day <= day < deed.day + track.days
+    if is_in_force { setup.thresholds()[track.level] } else { none }
+  })
+}
+
+// Returns what each action, the roles and the fast track earn, in that order.
 fn model_parts(setup: Setup, deeds: [Deed], day: Int) -> List<Contribution> {
   own = deeds.filter(deed => deed.person.company == "Acme" and deed.day <= day)
   var parts = Kind.all.filter_map(kind => {
@@ -133,6 +156,13 @@ fn model_parts(setup: Setup, deeds: [Deed], day: Int) -> List<Contribution> {
   })
 
   if model_roles(setup, own, day) is some(part) { parts.push(part) }
+  if model_targets(setup, deeds, day).max() is some(target) {
+    parts.push(Contribution {
+      reason: :fast_track,
+      points: target - parts.sum(part => part.points),
+    })
+  }
+
   parts.filter(part => part.points > 0)
 }
 
@@ -150,7 +180,7 @@ test "the score, band and reasons are the model's" (setup: Setup, deeds: List<De
   expect result.score == model_score(setup, deeds, today)
   expect result.interest == parts.sum(part => part.points)
   expect result.band == model_band(setup, deeds, today)
-  expect result.strongest_reasons(3) == parts
+  expect result.strongest_reasons(3) == parts.first_items(3)
 
   if result.interest > result.score {
     parts.push(Contribution { reason: :fit_ceiling, points: result.score - result.interest })
@@ -180,4 +210,20 @@ test "doing more never lowers a score" (setup: Setup, deeds: List<Deed>, more: D
 test "the order of activity doesn't matter" (setup: Setup, deeds: List<Deed>, today: Day) {
   expect book_of(setup, deeds.reversed()).rank(date(today))
     == book_of(setup, deeds).rank(date(today))
+}
+
+test "fast tracks never add up, and change nothing unless one is in force" (
+  setup: Setup,
+  deeds: List<Deed>,
+  today: Day,
+) {
+  // Nearly every long list has a fast track in force, so each start of it is tried.
+  for size in 0..=deeds.size {
+    tracked = acme(setup, deeds[..size], today)
+    plain = acme(Setup { ..setup, tracks: [none, none] }, deeds[..size], today)
+    match model_targets(setup, deeds[..size], today).max() {
+      some(highest) => expect plain.interest <= tracked.interest <= max(plain.interest, highest)
+      none => expect tracked == plain
+    }
+  }
 }
