@@ -12,10 +12,13 @@ ACTIVITIES = 200_000
 MOST_TIMES_SLOWER = 8
 
 
-def write_team(spell=str, actions=5, words=5, criteria=1, bands=2, steps=1):
+def write_team(spell=str, actions=5, words=5, criteria=1, bands=2, steps=1, fast_track=False):
     names = [f"viewed the page numbered {n}" for n in range(actions)]
     towns = [f"saint-étienne {n}" for n in range(2 * words)]
     lower_bands = [{"name": f"band {n}", "min_score": n} for n in range(bands - 1)]
+    action = {"points": 50, "fade": "month"}
+    if fast_track:
+        action["fast_track"] = {"band": spell("hot"), "days": 7}
     playbook = {
         "bands": lower_bands + [{"name": "hot", "min_score": 1000}],
         "profile": {
@@ -26,7 +29,7 @@ def write_team(spell=str, actions=5, words=5, criteria=1, bands=2, steps=1):
             ],
         },
         "fades": {"month": [{"under_days": 30 + n, "percent": 100} for n in range(steps)]},
-        "actions": {name: {"points": 50, "fade": "month"} for name in names},
+        "actions": {name: action for name in names},
     }
     with open("playbook.json", "w") as out:
         json.dump(playbook, out)
@@ -59,6 +62,7 @@ long_lists = [
     dict(words=5_000),
     dict(words=5_000, criteria=50),
     dict(bands=100),
+    dict(bands=100, fast_track=True),
     dict(steps=365),
 ]
 cases = {

@@ -19,6 +19,8 @@ actions = {
     f"action {n}": {"points": 1 + n % 13, "fade": "weekly", "max_count": n % 5 or None}
     for n in range(30)
 }
+actions["action 3"]["fast_track"] = {"band": "band 4", "days": 25}
+actions["action 5"]["fast_track"] = {"band": "band 2", "days": 60}
 playbook = {
     "bands": [{"name": f"band {n}", "min_score": 15 * n} for n in range(5)],
     "profile": {"base": 20, "criteria": [{"attribute": "staff", "at_least": 50, "points": 80}]},
@@ -73,6 +75,13 @@ for company, standing in before.items():
     assert (band == "band 0") == (later >= decline["cold_on"]), company
     drops_on_the_day += decline["drops_on"] == later
 assert drops_on_the_day > 0
+
+# A fast track's points end at the start of its band.
+assert {30, 60} == {
+    standing["interest"]
+    for standing in before.values()
+    if any(part["reason"] == {"type": "fast_track"} for part in standing["contributions"])
+}
 
 # A fifth of the outreach is at one company too, which is no customer and has no opt-outs.
 outreach, opted_out, customers = [], set(), set()
