@@ -1,6 +1,6 @@
 // Puts a company's score, band, reasons and forecast together.
 import time { Date, DayNumber }
-import ./bands { Bands, level_of }
+import ./bands { Band, Bands, level_of }
 import ./forecast
 import ./interest { Event, Signal }
 import ./playbook { Playbook }
@@ -54,8 +54,36 @@ pub fn assess(playbook: Playbook, fit: Int, events: [Event], today: Date) -> Ass
     every part in result.contributions { is_within_cap(part, playbook) }
   }
 
+  // A fast track that's in force brings the interest up to its band.
+  claim if succeeds {
+    every event in events {
+      every band in playbook.bands {
+        if is_in_force(event, band, playbook, today) { result.interest >= band.min_score }
+      }
+    }
+  }
+
+  // Extra points are earned only while one is in force, and stop at the start of its band. So
+  // several never add up.
+  claim if succeeds and result.contributions.any(part => part.reason is :fast_track) {
+    any event in events {
+      any band in playbook.bands {
+        is_in_force(event, band, playbook, today) and result.interest == band.min_score
+      }
+    }
+  }
+
   day = today.day_number()
+  proof interest.interest_follows_the_fast_tracks(
+    playbook,
+    events.filter(event => event.day <= day),
+    day,
+  )
   assess_signals(playbook.bands, signals_known_on(playbook, events, day), fit, day)
+}
+
+spec fn is_in_force(event: Event, band: Band, playbook: Playbook, today: Date) -> Bool {
+  event.day <= today.day_number() and event.fast_tracks_to(band, playbook, today.day_number())
 }
 
 spec fn is_within_cap(part: Contribution, playbook: Playbook) -> Bool {

@@ -24,6 +24,12 @@ fn has_distinct_names(bands: [Band]) -> Bool {
 
 // Returns the `min_score` of the band with this name, ignoring case and outer spaces.
 pub fn start_of(bands: Bands, name: Str) -> Points? {
+  claim every band in bands {
+    if name_key(band.name) == name_key(name) { result == band.min_score }
+  }
+
+  claim (result is not none) == bands.any(band => name_key(band.name) == name_key(name))
+
   key = name_key(name)
   bands.first_where(band => name_key(band.name) == key)?.min_score
 }

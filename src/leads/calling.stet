@@ -113,6 +113,11 @@ pub fn Book.calls(self, today: Date) -> List<Call> fails BeyondCalendar {
   directory = @directory()
   ranked = @rank(today)
   calls = ranked.filter_map(lead => @call_of(lead, directory, today))
+  prove every call in calls {
+    ranked.has(call.lead) and @why_listed(call.lead, today) == call.why
+  }
+
+  prove every call in calls { @is_lead_on(today, call.lead) }
   prove every lead in ranked {
     @why_listed(lead, today) is none or any call in calls { call.lead == lead }
   }

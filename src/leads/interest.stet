@@ -1,6 +1,7 @@
 // Turns a company's activity into signals of interest, and says what they're worth on any day.
 import time { DayNumber }
-import ./bands { Points, start_of }
+import unicode { name_key }
+import ./bands { Band, Points, start_of }
 import ./fade
 import ./playbook { Action, FastTrackDays, Playbook, Reward }
 
@@ -25,10 +26,17 @@ pub fn signals_of(playbook: Playbook, events: [Event]) -> List<Signal> {
   // No action has two signals, which would each get a cap of their own, and nor do the roles.
   claim result.all_distinct(signal => signal.source.key())
 
-  // An action's signal has the day of each time that it was taken, and no other.
+  // An action's signal has its fast track, and the day of each time that it was taken and no other.
   claim every position, action in playbook.actions {
     not events.any(event => event.action == position) or any signal in result {
-      signal.source.key() == action.name and has_days_of(signal, events, position)
+      signal.source.key() == action.name and is_signal_of(signal, playbook, events, position)
+    }
+  }
+
+  // Only an action's fast track gives a signal a floor.
+  claim every signal in result {
+    signal.floor is none or any position in 0..playbook.actions.size {
+      is_signal_of(signal, playbook, events, position)
     }
   }
 
@@ -43,8 +51,13 @@ pub fn signals_of(playbook: Playbook, events: [Event]) -> List<Signal> {
 
     invariant every done in 0..position {
       not events.any(event => event.action == done) or any signal in signals {
-        signal.source.key() == playbook.actions[done].name and has_days_of(signal, events, done)
+        signal.source.key() == playbook.actions[done].name
+          and is_signal_of(signal, playbook, events, done)
       }
+    }
+
+    invariant every signal in signals {
+      any done in 0..position { is_signal_of(signal, playbook, events, done) }
     }
 
     days = newest_first.filter(event => event.action == position).map(event => event.day)
@@ -62,6 +75,7 @@ pub fn signals_of(playbook: Playbook, events: [Event]) -> List<Signal> {
     floor = floor_of(action, playbook)
     signals.push(Signal { source: :action(action.name), reward: action.reward, days, floor })
     prove has_days_of(signals[signals.size - 1], events, position)
+    prove is_signal_of(signals[signals.size - 1], playbook, events, position)
   }
 
   if role_signal(playbook, newest_first) is some(signal) { signals.push(signal) }
@@ -69,6 +83,8 @@ pub fn signals_of(playbook: Playbook, events: [Event]) -> List<Signal> {
 }
 
 fn floor_of(action: Action, playbook: Playbook) -> Floor? {
+  claim is_floor_of(result, action, playbook)
+
   track = try action.fast_track
   points = start_of(playbook.bands, track.band) else panic("a fast track's band is listed")
   Floor { points, days: track.days }
@@ -77,6 +93,19 @@ fn floor_of(action: Action, playbook: Playbook) -> Floor? {
 // What tells one source from another: an action's name, or none for the roles.
 pub spec fn Source.key(self) -> Text? {
   if self is :action(name) { name } else { none }
+}
+
+spec fn is_signal_of(signal: Signal, playbook: Playbook, events: [Event], position: Int) -> Bool {
+  playbook.actions.get(position) is some(action)
+    and is_floor_of(signal.floor, action, playbook)
+    and has_days_of(signal, events, position)
+}
+
+spec fn is_floor_of(floor: Floor?, action: Action, playbook: Playbook) -> Bool {
+  track = action.fast_track else return floor is none
+  floor is some(given)
+    and given.days == track.days
+    and start_of(playbook.bands, track.band) == given.points
 }
 
 // The days are from the newest, so those are the ones that a cap keeps.
@@ -103,7 +132,7 @@ pub spec fn is_by_playbook(signal: Signal, playbook: Playbook) -> Bool {
 // So the bonus fades as soon as only one role is still engaged.
 fn role_signal(playbook: Playbook, newest_first: [Event]) -> Signal? {
   claim if result is some(signal) {
-    signal.source is :roles(_) and playbook.extra_roles == signal.reward
+    signal.source is :roles(_) and playbook.extra_roles == signal.reward and signal.floor is none
   }
 
   reward = try playbook.extra_roles
@@ -184,6 +213,101 @@ pub fn interest_on(signals: [Signal], day: DayNumber) -> Int {
   claim result == exact_interest(signals, day) and result >= 0
 
   max(earned_on(signals, day), highest_floor(signals, day))
+}
+
+// Says that an event's action has a fast track to this band, whose days haven't run out by `day`.
+pub spec fn Event.fast_tracks_to(self, band: Band, playbook: Playbook, day: DayNumber) -> Bool {
+  playbook.actions.get(@action) is some(action)
+    and action.fast_track is some(track)
+    and name_key(track.band) == name_key(band.name)
+    and day - @day < track.days
+}
+
+// The interest is at least the start of each fast track's band. If it's more than was earned, it's
+// exactly the start of one.
+pub proof fn interest_follows_the_fast_tracks(playbook: Playbook, events: [Event], day: DayNumber) {
+  claim if signals_of(playbook, events) returns signals {
+    every event in events {
+      every band in playbook.bands {
+        if event.fast_tracks_to(band, playbook, day) {
+          exact_interest(signals, day) >= band.min_score
+        }
+      }
+    }
+  }
+
+  claim if signals_of(playbook, events) returns signals {
+    exact_interest(signals, day) == exact_earned(signals, day) or any event in events {
+      any band in playbook.bands {
+        event.fast_tracks_to(band, playbook, day) and exact_interest(signals, day) == band.min_score
+      }
+    }
+  }
+
+  if signals_of(playbook, events) returns signals {
+    prove every signal in signals {
+      every position in 0..playbook.actions.size {
+        if is_signal_of(signal, playbook, events, position) {
+          follows_its_fast_track(signal, playbook, events, position, day)
+        }
+      }
+    } by {
+      if is_signal_of(signal, playbook, events, position) {
+        a_signal_follows_its_fast_track(signal, playbook, events, position, day)
+      }
+    }
+  }
+}
+
+spec fn follows_its_fast_track(
+  signal: Signal,
+  playbook: Playbook,
+  events: [Event],
+  position: Int,
+  day: DayNumber,
+) -> Bool {
+  (every event in events {
+    every band in playbook.bands {
+      if event.action == position and event.fast_tracks_to(band, playbook, day) {
+        signal.floor_on(day) == band.min_score
+      }
+    }
+  })
+    and (signal.floor_on(day) == 0 or any event in events {
+      any band in playbook.bands {
+        event.fast_tracks_to(band, playbook, day) and signal.floor_on(day) == band.min_score
+      }
+    })
+}
+
+proof fn a_signal_follows_its_fast_track(
+  signal: Signal,
+  playbook: Playbook,
+  events: [Event],
+  position: Int,
+  day: DayNumber,
+) {
+  require is_signal_of(signal, playbook, events, position)
+
+  claim follows_its_fast_track(signal, playbook, events, position, day)
+
+  spec days = events.filter(event => event.action == position).map(event => event.day)
+  prove every event in events {
+    if event.action == position { days.has(event.day) }
+  }
+
+  prove every event in events {
+    if event.action == position { signal.days.has(event.day) }
+  }
+
+  prove every event in events {
+    if event.action == position { signal.days.first() is some(newest) and event.day <= newest }
+  }
+
+  if signal.days.first() is some(newest) {
+    prove days.has(newest)
+    prove any event in events { event.action == position and event.day == newest }
+  }
 }
 
 pub proof fn interest_never_grows(signals: [Signal], day: DayNumber, later: DayNumber) {
