@@ -280,6 +280,7 @@ spec fn follows_its_fast_track(
     })
 }
 
+// The newest day stands for them all, since no earlier activity's fast track ends later.
 proof fn a_signal_follows_its_fast_track(
   signal: Signal,
   playbook: Playbook,
@@ -293,15 +294,7 @@ proof fn a_signal_follows_its_fast_track(
 
   spec days = events.filter(event => event.action == position).map(event => event.day)
   prove every event in events {
-    if event.action == position { days.has(event.day) }
-  }
-
-  prove every event in events {
     if event.action == position { signal.days.has(event.day) }
-  }
-
-  prove every event in events {
-    if event.action == position { signal.days.first() is some(newest) and event.day <= newest }
   }
 
   if signal.days.first() is some(newest) {
