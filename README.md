@@ -58,9 +58,9 @@ how many. A company that isn't a customer is listed for the first of these that 
 | `woken` | It's resting and isn't cold, but someone who hasn't opted out did a `wake_on` action, dated after every call whose rest covers the day | The best of those people |
 | `follow up`, or `new` if it has no rows but opt-outs | It's neither cold nor resting, and has someone to name | The best of its contacts and others with activity |
 
-The best person is the one whose own activity is worth most that day, with no ceiling. Ties go to
-the first address. Call backs come first, from the earliest `until`, and otherwise the order is
-`rank`'s. With `--held`, it shows every other company that isn't cold:
+The best person is the one whose own activity is worth most that day, with its fast tracks and with
+no ceiling. Ties go to the first address. Call backs come first, from the earliest `until`, and
+otherwise the order is `rank`'s. With `--held`, it shows every other company that isn't cold:
 
     Company        Band  Score  Why       Back on
     Corner Bakery  cool     25  resting   2027-01-16
@@ -100,12 +100,30 @@ warning.
 - `fades` are tables. Activity that's less than `under_days` old keeps `percent` of its points, by
   the first step that fits. After the last step, it's worth nothing.
 - `actions` each have `points` and a `fade`. With `max_count`, only that many of a company's newest
-  count. An action's faded points are added up, and then rounded down.
+  count. An action's faded points are added up, and then rounded down. Any action may also have a
+  `fast_track`, as shown below.
 - `extra_roles`, which is optional, is earned in the same way by each job role after the first, and
   fades from that role's latest activity.
 - `outreach` is optional, and so is each of its parts. `rest_days` gives each of the team's outcomes
   a rest of 1 day or more. None may be blank, or match another or one of the three that are built
   in. `wake_on` lists the actions that wake a resting company.
+
+## Fast tracks
+To make a demo request hot for a week, give the action a `fast_track` with a `band` and its `days`:
+
+    "demo request": {"points": 40, "fade": "slow", "max_count": 1, "fast_track": {"band": "hot", "days": 7}}
+
+For that many days, starting on the activity's date, the company earns whatever extra points bring
+its points up to that band's `min_score`. If it has enough already, it earns none. Each new activity
+starts the days afresh, and of several fast tracks in force, the one with the highest band counts.
+An action that's worth no points may have one too.
+
+The extra points are one contribution, which comes last among equals, as in `demo request +40, fast
+track +20`. In JSON, its reason is `{"type": "fast_track"}`. **The fit is still the ceiling,** so a
+company whose fit is below the band's start doesn't reach that band.
+
+The band matches whatever its case and outer spaces. A playbook is refused if a fast track has an
+unknown band, is under 1 day, lacks either part or is on `extra_roles`.
 
 ## The library
 Add it to a Stet program with `stet add PATH/src/leads sales/leads`. It reads no files and no clock.
@@ -131,7 +149,8 @@ recorded again, **even an opt-out**.
 
 `record_outreach` takes a call back's `until` as its last argument. `count_outreach_after` is the
 number of rows that a day's lists leave out. A playbook that's built in code has `rests`, and
-`wakes: true` on each action that wakes a company.
+`wakes: true` on each action that wakes a company. An action's fast track is written
+`fast_track: FastTrack { band: "hot", days: 7 }`, and its points have the reason `:fast_track`.
 
 [demo/example.stet](demo/example.stet) is a whole program. [leads.stet](src/leads/leads.stet) lists
 the types, and [sheets.stet](src/leads/sheets.stet) fills a Book from CSV text.
@@ -147,8 +166,11 @@ Of each lead that `rank` or `lead` returns:
 - If it's assessed again on a later day, with no activity in between, its score is no higher. Its
   band is the same until the predicted day, is the predicted band on that day, and is the lowest
   from the predicted cold day and no sooner.
-- Each action, and the bonus for roles, is listed at most once. One that has a cap earns at most
-  that many times its points.
+- An action, the bonus for roles and the fast track are each listed at most once. One that has a
+  cap earns at most that many times its points.
+- While a fast track is in force, its interest is at least the start of that band. Extra points are
+  listed only while one is in force, and then its interest is exactly the start of the highest of
+  their bands. That nothing else changes when none is in force is only tested.
 
 Of a Book:
 - `rank` lists each company once: by score, then by fit, then by interest, and then by name,
@@ -189,21 +211,23 @@ Of the files and the command:
 The proofs take names to match when Stet's `unicode.name_key` says that they do.
 
 ## What's checked at run time
-- A playbook's bands, fade tables, outcomes and ranges, and that no two of its actions have names
-  that match. `from_json` refuses a bad one, and code that builds one panics.
+- A playbook's bands, fade tables, outcomes and ranges, that each fast track's band is listed, and
+  that no two of its actions have names that match. `from_json` refuses a bad one, and code that
+  builds one panics.
 - Indexes and sums. That nothing panics is only tested.
 
 ## What's only tested
 Generated cases are compared with four separate models:
 - One company, day by day: the exact points, that all of its activity up to the day is scored, the
   bonus for roles, and each reason's `counted`, `over_cap`, `latest` and names of roles. The same
-  cases test that doing more never lowers a score.
+  cases test that doing more never lowers a score, that a fast track comes last among equals, and
+  that fast tracks change nothing unless one is in force.
 - Several companies, with domains, ids and unmatched people, in any order and spelling: which
   refusal a call gets, and each company's figures.
 - The profile: which criteria a company meets, and so its fit.
 - Both lists of `calls`: who is named and their role, the order, that no company is there twice, why
   one is held, and the count of rows after the day. The same cases test that neither list changes
-  with the order of the rows, a repeated row or a late contact.
+  with the order of the rows, a repeated row, a late contact or a fast track that isn't in force.
 
 Other tests cover:
 - That the leads are the same in every detail, whenever each contact is added. Only which activity
