@@ -156,26 +156,35 @@ number of rows that a day's lists leave out. A playbook that's built in code has
 the types, and [sheets.stet](src/leads/sheets.stet) fills a Book from CSV text.
 
 ## What's proved
-These hold for every playbook and all activity and outreach, in calls that return.
+These hold for every playbook and all activity and outreach, whenever the library gives an answer.
+They share two gaps:
+- **A person here is one address.** Addresses and names match whatever their case and outer spaces,
+  as Stet's `unicode.name_key` decides. Any other spelling is someone else. So an opt-out for
+  `ann@acme.example` doesn't cover a contact written as `Ann <ann@acme.example>`, or one with two
+  addresses in its cell.
+- **The proofs start from a playbook that's already been read.** That playbook.json's caps, fast
+  tracks and other settings are read correctly is only tested. So are which criteria a company
+  meets, the exact points that it earns, and which actions wake it.
 
 Of each lead that `rank` or `lead` returns:
 - It's the assessment of that company's own fit and activity, on the day that was asked for.
 - Its score is never above its fit, and its band is the one that the score falls in.
-- Its contributions add up exactly to its score, and come strongest first. Its interest is the sum
-  of those that gain points, and its score is the lower of its interest and its fit.
-- If it's assessed again on a later day, with no activity in between, its score is no higher. Its
-  band is the same until the predicted day, is the predicted band on that day, and is the lowest
-  from the predicted cold day and no sooner.
+- Its contributions add up exactly to its score, and come strongest first. Those that gain points
+  add up to its *interest*, and its score is the lower of its interest and its fit.
+- With no new activity, its score never rises. It drops to the predicted band on the predicted day
+  and no sooner, and the same goes for the day that it goes cold. Activity that's already recorded
+  with a later date counts as new.
 - An action, the bonus for roles and the fast track are each listed at most once. One that has a
   cap earns at most that many times its points.
-- While a fast track is in force, its interest is at least the start of that band. Extra points are
-  listed only while one is in force, and then its interest is exactly the start of the highest of
-  their bands. That nothing else changes when none is in force is only tested.
+- While a fast track is in force, the company's interest is at least the start of that band, though
+  its fit may hold its score lower. Extra points are listed only then, and bring its interest
+  exactly to the start of the highest such band. That nothing else changes when none is in force is
+  only tested.
 
 Of a Book:
 - `rank` lists each company once: by score, then by fit, then by interest, and then by name,
   whatever its case.
-- If `rank` or `lead` fails for a forecast, it names a company whose own forecast is refused.
+- If `rank` or `lead` fails because a company can't be given a cold day, it names such a company.
 - An activity that's accepted, and isn't a repeat, is added once, with its date and action, to its
   own address and no other. Adding a contact neither loses nor doubles any address's activity.
 - An activity whose id was accepted before is a repeat if it has the same date, address and action,
@@ -185,30 +194,30 @@ Of a Book:
 - An activity is refused only if its action is unknown, its id is another activity's, or its address
   belongs to no company.
 - A contact is never refused as unmatched if their address belongs to a company.
-- A company or a contact is kept as it was given, and never takes a domain or a contact from another
-  company.
+- A company keeps the name and domains that it was given, and a contact keeps their company and
+  role. Adding one never takes a domain or a contact from another company. Addresses and roles are
+  kept in the form that's used to match them: in lower case, and with ß as ss.
 - An outreach row is refused just if its outcome is unknown, its `until` is wrong or its address
-  belongs to no company. Otherwise it's kept as it was given.
+  belongs to no company. Otherwise it's kept, with its date, address, outcome and `until`.
 - A company, a contact, an activity or an outreach row that's refused leaves the Book as it was.
 - `count_after` is the number of activities that are dated after the day.
 
 Of the lists that `calls` and `held` return:
-- Someone whose opt-out was accepted is never named, whatever its date. A company with a `customer`
-  row up to the day is never on the call list.
-- A company is on the call list just if one of the reasons above applies, and has the first that
-  does. The person who's named belongs to it. Which of its people that is, is only tested.
+- An address whose opt-out was accepted is never named, whatever the opt-out's date. A company with
+  a `customer` row up to the day is never on the call list.
+- A company is on the call list just if one of the reasons in "Whom to call today" applies, and has
+  the first that does. The person who's named belongs to it. Choosing the right person, even for a
+  call back, and the order of the lists are only tested.
 - A company is held just if it's neither cold nor on the call list. Its Why is only tested.
 - With no activity or outreach dated in between, a held company is on the call list on its Back on
   day and no sooner, or never if it has none.
 
 Of the files and the command:
-- The Book gets one call for each row that's read from CSV. A refusal stops the reading, unless you
-  asked to skip, and then one skipped row is returned for each. Finding the rows and their cells,
-  skipping only unmatched people, and printing those rows are only tested.
+- Each row that's read from CSV is handed to the Book. One that's refused either stops the reading
+  or is returned as skipped, and none is skipped unless you asked for that. Finding the rows and
+  their cells, skipping only unmatched people, and printing those rows are only tested.
 - The numbers in `rank`'s short list of reasons add up to the same total as the contributions.
   Laying them out as text is only tested.
-
-The proofs take names to match when Stet's `unicode.name_key` says that they do.
 
 ## What's checked at run time
 - A playbook's bands, fade tables, outcomes and ranges, that each fast track's band is listed, and
