@@ -63,3 +63,58 @@ These follow README.md and NOTES.md, but could hurt a user. Each was seen.
 - Size: 300,000 tied companies took 4 seconds. One company with 300,000 people, as many outreach rows
   and a million activities took 3.4. Choosing among all of those people with 2,000 actions in the
   playbook took 26.
+
+## 2027-01-06, at 69d0a62
+A second review of the same code, which looked where the first didn't. It found no new bug. Both bugs
+above are still open, and the second isn't only about ß: `νικος@fir.example` is given out as
+`νικοσ@fir.example`.
+
+Each case below starts from the first review's folder and command.
+
+### For the owner to decide
+None of these breaks a written rule, but each could hurt a user. Each was seen.
+- **A contact who changes jobs takes "customer" along.** Add a second hot company, Oak, the contact
+  `al@mail.example,Fir Systems,CFO`, and the row `2026-01-01,al@mail.example,customer,`. Then change
+  Al's company to Oak. Fir Systems, the customer, is listed as `new`, and Oak is held for good as a
+  `customer`, with no warning.
+- **Two ditto marks swallow the rows between them, even an opt-out.** This outreach.csv is valid CSV
+  with one long note, so Bo is named with no warning. Activity is lost in the same way.
+
+      date,email,outcome,notes
+      2026-10-01,al@fir.example,no answer,left a message
+      2026-10-03,al@fir.example,no answer,"
+      2026-10-04,bo@fir.example,opt out,asked by phone
+      2026-10-05,al@fir.example,no answer,"
+
+- **One unanswered try ends a call back.** With no activity, a call back for Bo that's due on
+  2027-01-05, and his `no answer` on that day, the company is on neither list on 2027-01-08.
+- **A call back can't be changed on the day that it's made.** Bo's rows of 2027-01-02 are a call back
+  until 2027-01-05, and then one until 2027-03-01, or a `said no`. He's still listed as `call back`.
+- **A Turkish capital makes an opt-out miss.** One for `İpek@fir.example` is accepted, and
+  `ipek@fir.example` is still named.
+- **A cell with two values escapes an exclusion.** The industry `Software;Competitor` meets neither
+  criterion, so the company is hot and is called. A criterion of -100 on `domains` also misses a
+  company that has two, even if it lists both.
+- **Placeholders count as real values.** The roles `n/a` and `unknown` earn `2 roles +10`, which
+  lifts two email opens from cold to cool. Activity from `noreply@fir.example`, or from just
+  `@fir.example`, gets that address named.
+- **In the library, loading a mended sheet counts its first rows twice,** unless they have ids.
+  `add_activity` keeps the rows above the one that it refuses, as only its module's comment says. A
+  webinar and a misspelled email open, mended and loaded again, scored 31 and not 16.
+- **Many criteria are slow.** With 50,000 companies and a criterion for each of 5,000 towns, `rank`
+  took 34 seconds, or 71 if their names have accents. The same towns, grouped into 20 criteria by
+  their points, gave the same ranking in 0.6.
+
+### What was tried
+- Files: blank lines and `sep=,` above a header, cells of several lines and the line numbers after
+  them, Latin-1, UTF-16, NUL bytes, semicolons, and many spellings of numbers, dates and domains.
+- Playbooks: misspelled inner fields, nulls, fractions, empty lists, deep nesting, and actions that
+  are named like the built-in reasons.
+- The command: bad and repeated options, closed outputs, bytes that aren't UTF-8 in arguments, and
+  names that look like options or have escapes or combining accents.
+- The demo on each of 100 days: `explain` agreed with `rank`, and each drop, cold and Back on date
+  came true.
+- The library from another project: a playbook built in code, a copied Book, a late company, a sheet
+  that fails halfway, and reading its JSON back.
+- Size: 400 columns, fade tables of 3,650 and 100,000 steps, a million skipped rows, and one company
+  with 50,000 domains, 100,000 roles or 200,000 call backs. Each took under 10 seconds.
