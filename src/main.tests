@@ -610,3 +610,98 @@ test "a fast track doesn't lift a company past its fit" with scenarios {
     expect standing() == "cool 25: demo request +40, fast track +20, fit ceiling -35"
   })
 }
+
+// Fir Systems with the demo's own playbook, at which Bo has asked for a demo.
+fn with_warm_fir(scene: fn()) {
+  with_fir(() => {
+    write_file("demo/playbook.json", playbook_json)
+    write_activity([bo_demo])
+    scene()
+  })
+}
+
+fn write_owner(email: Str) {
+  write_file("demo/contacts.csv", "email,company,role\n{email},Fir Systems,Owner\n")
+}
+
+// Returns the message with which a command is refused, with or without --skip-unmatched.
+fn refusal_of(command: Str) -> Text {
+  refused = run_command("{command} demo --on 2027-01-06")
+  expect refused.exit_code == 1 and refused.stdout == ""
+  expect run_command("{command} demo --on 2027-01-06 --skip-unmatched") == refused
+  refused.stderr.trim_prefix("lead-bands: ").trim()
+}
+
+fn not_bare(email: Str) -> Text { "a single bare address is needed, and \"{email}\" isn't one" }
+
+const bo_opts_out: Str = "2027-01-06,bo@fir.example,opt out"
+const nobody_at_fir: Text = "Fir Systems, warm, 40, nobody to call, -"
+
+test "a contact has to be a single bare address" with scenarios {
+  with_warm_fir(() => {
+    write_outreach([bo_opts_out])
+    for email in [
+      "Bo Lee <bo@fir.example>",
+      "bo@fir.example; bo@home.example",
+      "mailto:bo@fir.example",
+      "bo@fir.example.",
+      "'bo@fir.example'",
+      "@fir.example",
+      "n/a",
+    ] {
+      write_owner(email)
+      for command in ["rank", "calls"] {
+        expect refusal_of(command) == "contacts.csv: line 2: {not_bare(email)}"
+      }
+    }
+
+    write_owner(" BO@fir.example ")
+    expect listed().is_empty() and held() == [nobody_at_fir]
+  })
+}
+
+test "an opt-out that isn't for a single bare address is never skipped" with scenarios {
+  with_warm_fir(() => {
+    for email in [
+      "mailto:bo@fir.example",
+      "Bo <bo@fir.example>",
+      "bo@fir.example;",
+      "\u{200b}bo@fir.example",
+    ] {
+      write_outreach(["2027-01-06,{email},opt out"])
+      expect refusal_of("calls") == "outreach.csv: line 2: {not_bare(email)}"
+      expect standing() == "warm 40: demo request +40"
+    }
+
+    write_outreach(["2027-01-06,,opt out"])
+    expect refusal_of("calls")
+      == "outreach.csv: line 2: a single bare address is needed, and this one is blank"
+
+    write_outreach(["2027-01-06,who@nowhere.example,opt out"])
+    command: Str = "calls demo --on 2027-01-06 --skip-unmatched"
+    expect printed_rows(command, 4) == ["Fir Systems, warm, 40, bo@fir.example"]
+    expect run_command(command).stderr
+      == "lead-bands: skipped outreach.csv: line 2: \"who@nowhere.example\" belongs to no company\n"
+  })
+}
+
+test "activity that isn't by a single bare address is unmatched" with scenarios {
+  with_warm_fir(() => {
+    write_outreach([bo_opts_out])
+    write_activity([bo_demo, "2027-01-06,mailto:bo@fir.example,webinar"])
+    problem = "activity.csv: line 3: {not_bare("mailto:bo@fir.example")}\n"
+    expect run_command("calls demo --on 2027-01-06")
+      == CommandResult { exit_code: 1, stderr: "lead-bands: {problem}" }
+    command: Str = "calls demo --on 2027-01-06 --skip-unmatched --held"
+    expect printed_rows(command, 5) == [nobody_at_fir]
+    expect run_command(command).stderr == "lead-bands: skipped {problem}"
+
+    for (written, named) in [
+      ("O'Neil+demo@Fir.example", "o'neil+demo@fir.example"),
+      ("ZOË@fir.example", "zoë@fir.example"),
+    ] {
+      write_activity([bo_demo, "2027-01-06,{written},webinar"])
+      expect listed() == ["Fir Systems, warm, 55, {named}, -, new"]
+    }
+  })
+}
