@@ -6,6 +6,7 @@ import json { Json }
 import time { Date, DayNumber }
 import unicode { name_key }
 import ./account { Person, Why, WhyHeld }
+import ./address { is_bare }
 import ./assessment { Assessment }
 import ./forecast { NoSuchDay }
 import ./interest { Event }

@@ -90,7 +90,11 @@ pub fn Book.calls(self, today: Date) -> List<Call> fails BeyondCalendar {
     }
   }
 
-  // The person who's named belongs to that company.
+  // The person who's named is a single bare address, and belongs to that company.
+  claim if succeeds {
+    every call in result { is_bare(call.email) }
+  }
+
   claim if succeeds {
     every call in result { @owner(call.email) == name_key(call.lead.company) }
   }
