@@ -16,7 +16,8 @@ None.
    contact was added before or after their activity and outreach.
 8. A contact, an activity or an outreach row that's refused changes nothing.
 9. However often an activity with an id is given, it counts once.
-10. Someone who has opted out is never named, and a customer is never up for a call.
+10. Whoever I'm told to ring is a single bare address that I gave, and hasn't opted out. A customer
+    is never up for a call.
 11. With nothing new, a held company comes back on the day given and no sooner.
 12. Neither the order of outreach rows nor a repeated row changes the call list or the held list.
 13. Fast tracks never add up. However many are in force, their extra points take a company no
@@ -36,7 +37,9 @@ None.
   eu.acme.example isn't acme.example. Case is Unicode's, so ß matches ss, even in a domain.
 - A contact's own company comes before their domain, even in a later row of theirs whose company is
   blank. A domain belongs to one company.
-- A cell with several addresses isn't split, and is matched by none of their domains.
+- An address can't end in a curly apostrophe (’) either. An invisible character is one that Unicode
+  calls a format character or ignorable by default, or the blank Braille pattern.
+- A contact is refused first for their address, and then for their company.
 - A contact who names an unlisted company, one address with two companies or roles, a company that's
   listed twice and an unknown action are always refused, even with `--skip-unmatched`. Rows are
   taken in order, so one that was skipped isn't compared with later ones. To ignore an action, give
@@ -67,8 +70,8 @@ None.
 - An outreach row may leave off its `until` cell, if that's the last column. Any other row of the
   wrong length is refused.
 - Back on ignores rows and activity that are dated after the day, as the day of going cold does.
-- An outreach row is refused first for its outcome, then for its `until`, and then as unmatched. One
-  that's dated after the day is checked like any other.
+- An outreach row is refused first for its outcome, then for its `until`, then for an address that
+  isn't bare, and then as unmatched. One that's dated after the day is checked like any other.
 - A row that's dated after the day, and isn't an opt-out, makes no customer and lapses no call back.
   The count of those rows includes repeats.
 - A row on the same date as a call back doesn't lapse it, and nor does a colleague's row.

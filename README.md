@@ -82,6 +82,15 @@ Copy [demo/](demo) to start. The files are UTF-8, and dates look like 2027-01-31
 | activity.csv | `date`, `email`, `action`, and optionally `activity_id`. Someone who isn't a contact is matched by domain |
 | outreach.csv | `date`, `email`, `outcome`, and optionally `until`, which a call back needs and no other row may have. Addresses are matched as for activity. Only `calls` reads it |
 
+An address has to be a **single bare address**. Without its outer spaces, that has exactly one @,
+with something on each side. It has no space, control or invisible character, and none of
+`< > ( ) [ ] , ; : "`. It doesn't end in a full stop or an apostrophe. A contact or an outreach row
+with any other address, such as `Bo <bo@fir.example>` or a blank, stops the run, even with
+`--skip-unmatched`. An activity with one is unmatched. The library refuses the same.
+
+**A bare address that doesn't match is another person.** An opt-out for `bo@fir.example` doesn't
+cover `bo+news@fir.example`, `b.lee@fir.example` or `'bo@fir.example`.
+
 If exports may overlap, give each activity an id. A row with the id, date, address and action of an
 accepted one is a repeat, and counts toward nothing. Standard error says how many there were. The
 same id with another date, address or action stops the run, even with `--skip-unmatched`. Ids are

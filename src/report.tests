@@ -17,10 +17,13 @@ fn lead_of(deeds: [Deed], base: u8) -> Lead {
   playbook.actions[4].fast_track = FastTrack { band: "hot", days: 7 }
   var book = Book.new(playbook)
   book.add_company("Acme", [])
-  for person in 0..5 { book.add_contact("p{person}", "Acme", "role{person}") }
+  for person in 0..5 {
+    book.add_contact("p{person}@acme.example", "Acme", "role{person}")
+  }
+
   for deed in deeds {
     date = Date.from_day_number(today.day_number() - deed.age)
-    book.record(date, "p{deed.person}", playbook.actions[deed.action].name)
+    book.record(date, "p{deed.person}@acme.example", playbook.actions[deed.action].name)
   }
 
   book.lead("Acme", today)

@@ -42,6 +42,12 @@ pub type Book {
   claim every key, company in @companies {
     every address, _ in company.deeds_by_address { @owner(address) == key }
   }
+  // Every address that could be named is bare.
+  claim every address, _ in @contacts { is_bare(address) }
+  claim every _, company in @companies {
+    every address, _ in company.deeds_by_address { is_bare(address) }
+  }
+  claim every row in @outreach { is_bare(row.address) }
   // Only an activity that counts uses up an id, so leaving out its repeats loses nothing.
   claim every id, activity in @activities_by_id {
     not id.is_empty() and any deed in @deeds_of(activity.address) { deed == activity.deed }
@@ -67,6 +73,7 @@ pub type Refusal =
   | bad_domain(Text)
   | shared_domain(Text)
   | blank_email
+  | bad_email(Text)
   | conflicting_contact(Text)
   | unmatched(Text)
   | unknown_action(Text)
@@ -83,9 +90,10 @@ Refusal is Shown {
       :unknown_company(name) => "there's no company \"{name}\""
       :bad_domain(domain) => "\"{domain}\" isn't a bare domain, such as acme.example"
       :shared_domain(domain) => "the domain \"{domain}\" belongs to another company"
-      :blank_email => "a contact needs an email address"
+      :blank_email => bare_address_needed("")
+      :bad_email(email) => bare_address_needed(email)
       :conflicting_contact(email) => "\"{email}\" is listed already, with another company or role"
-      :unmatched(email) if email.count("@") > 1 => "\"{email}\" isn't a single address"
+      :unmatched(email) if not is_bare(name_key(email)) => bare_address_needed(email)
       :unmatched(email) => "\"{email}\" belongs to no company"
       :unknown_action(name) => "the playbook has no action \"{name}\""
       :conflicting_id(id) => "the id \"{id}\" is used already, with another date, address or action"
@@ -94,6 +102,20 @@ Refusal is Shown {
       :stray_until => "only a call back can have an \"until\""
     }
   }
+}
+
+fn bare_address_needed(email: Str) -> Text {
+  problem = if name_key(email).is_empty() { "this one is blank" } else { "\"{email}\" isn't one" }
+  "a single bare address is needed, and {problem}"
+}
+
+// A contact or an outreach row is never just unmatched for its address's shape, since skipping it
+// could lose an opt-out.
+fn bare_address(email: Str) -> Text fails Refusal {
+  address = name_key(email)
+  if address.is_empty() { fail Refusal.blank_email }
+  if not is_bare(address) { fail Refusal.bad_email(email) }
+  address
 }
 
 // There's no date to give as this company's cold day.
@@ -199,13 +221,15 @@ pub fn Book.add_contact(edit self, email: Str, company: Str, role: Str = "") fai
     name_key(company)
   }
 
-  // Someone new is accepted if their company is listed.
-  claim if not name_key(email).is_empty() and not (old @contacts).has(name_key(email)) {
-    succeeds == (owner is some(key) and @companies.has(key))
+  // Someone new is accepted if their address is bare and their company is listed.
+  claim if not (old @contacts).has(name_key(email)) {
+    succeeds == (is_bare(name_key(email)) and owner is some(key) and @companies.has(key))
   }
 
-  // This is the one refusal that can be skipped, so it's never given for someone who has a company.
-  claim if fails :unmatched(_) { (old self).owner(name_key(email)) is none }
+  // This is the one refusal that can be skipped, so it's only for a bare address with no company.
+  claim if fails :unmatched(_) {
+    is_bare(name_key(email)) and (old self).owner(name_key(email)) is none
+  }
 
   claim if fails { identical(self, old self) }
 
@@ -227,8 +251,7 @@ pub fn Book.add_contact(edit self, email: Str, company: Str, role: Str = "") fai
   claim @has_companies_of(old self)
   claim identical(self, Book { ..old self, contacts: @contacts, companies: @companies })
 
-  address = name_key(email)
-  if address.is_empty() { fail Refusal.blank_email }
+  address = bare_address(email)
   former_key: Text? = @find_owner(address)
   var company_key = name_key(company)
   if company_key.is_empty() { company_key = former_key else fail Refusal.unmatched(email) }
@@ -252,8 +275,6 @@ fn Book.find_owner(self, address: Str) -> Str? {
   claim result == @owner(address)
 
   if @contacts.get(address) is some(known) { return known.company_key }
-
-  // No listed domain has an @, so a cell with several addresses matches none of their companies.
   (_, domain) = address.cut('@')
   @company_keys_by_domain.get(try domain)
 }
@@ -269,7 +290,7 @@ pub fn Book.record(
   id: Str = "",
 ) -> ignorable Recorded fails Refusal {
   spec action_at = (old @playbook).find_action(action_name)
-  spec owner = (old self).owner(name_key(email))
+  spec owner = if is_bare(name_key(email)) { (old self).owner(name_key(email)) } else { none }
   spec earlier = (old @activities_by_id).get(unicode.trim(id))
   spec is_conflict = earlier is some(first)
     and (first.address != name_key(email)
@@ -277,7 +298,7 @@ pub fn Book.record(
       or action_at != first.deed.action)
 
   // Activity is refused only for an unknown action, another activity's id or an address that
-  // belongs to no company, in that order.
+  // belongs to no company, in that order. One that isn't bare belongs to none.
   claim succeeds == (action_at is not none and not is_conflict and owner is not none)
   claim (fails :unknown_action(_)) == (action_at is none)
   claim (fails :conflicting_id(_)) == (action_at is not none and is_conflict)
@@ -336,6 +357,7 @@ pub fn Book.record(
     return :repeat
   }
 
+  if not is_bare(address) { fail Refusal.unmatched(email) }
   company_key = @find_owner(address) else fail Refusal.unmatched(email)
   edit company = @companies.get(company_key) else panic("a contact's company is listed")
   company.deeds_by_address.get_or_insert(address, []).push(deed)

@@ -114,7 +114,8 @@ test "only the exact domain matches" {
   var book = book_with_domains()
   email = each("x@notcedar.example", "x@eu.cedar.example", "cedar.example", "x@cedar.example@y")
   expect book.record(today, email, "webinar") fails Refusal.unmatched(email)
-  expect book.add_contact(email, "") fails Refusal.unmatched(email)
+  refusal: Refusal = if email.count("@") == 1 { :unmatched(email) } else { :bad_email(email) }
+  expect book.add_contact(email, "") fails Refusal(given) and given == refusal
 }
 
 test "a domain is bare, and has one owner" {
@@ -130,8 +131,8 @@ test "a cell with two addresses isn't credited to the last one's company" {
   var book = book_with_domains()
   both = "ann@acme.example; cy@cedar.example"
   expect book.record(today, both, "demo request") fails Refusal.unmatched(both)
-  expect book.add_contact(both, "") fails Refusal.unmatched(both)
-  expect "{Refusal.unmatched(both)}" == "\"{both}\" isn't a single address"
+  expect book.add_contact(both, "") fails Refusal.bad_email(both)
+  expect "{Refusal.unmatched(both)}" == "a single bare address is needed, and \"{both}\" isn't one"
 }
 
 fn acme_and_birch() -> Book {

@@ -15,10 +15,11 @@ pub fn Book.record_outreach(edit self, date: Date, email: Str, outcome: Str, unt
     until is none
   }
 
-  // A row is refused only for its outcome, its `until` or its address. The last is the one refusal
+  // A row is refused only for its outcome, its `until` or its address. Unmatched is the one refusal
   // that can be skipped, so it's never given for a row that has another mistake.
-  claim succeeds == (is_known and has_right_until and (old self).owner(name_key(email)) is not none)
-  claim if fails :unmatched(_) { is_known and has_right_until }
+  spec is_well_formed = is_known and has_right_until and is_bare(name_key(email))
+  claim succeeds == (is_well_formed and (old self).owner(name_key(email)) is not none)
+  claim if fails :unmatched(_) { is_well_formed }
   claim if fails { identical(self, old self) }
 
   // It's kept as it was given, and nothing else changes.
@@ -39,12 +40,8 @@ pub fn Book.record_outreach(edit self, date: Date, email: Str, outcome: Str, unt
 
   claim identical(self, Book { ..old self, outreach: @outreach })
 
-  row = Row {
-    address: name_key(email),
-    day: date.day_number(),
-    outcome: @outcome_of(outcome, date, until),
-  }
-
+  known_outcome = @outcome_of(outcome, date, until)
+  row = Row { address: bare_address(email), day: date.day_number(), outcome: known_outcome }
   if @find_owner(row.address) is none { fail Refusal.unmatched(email) }
   @outreach.push(row)
 }
@@ -135,6 +132,7 @@ fn Book.call_of(self, lead: Lead, directory: Directory, today: Date) -> Call? {
   claim result?.why == @why_listed(lead, today)
   claim if result is some(call) {
     call.lead == lead
+      and is_bare(call.email)
       and @owner(call.email) == name_key(lead.company)
       and not outreach.has_opted_out(call.email, @outreach)
   }

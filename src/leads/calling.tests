@@ -20,7 +20,7 @@ test "an outcome matches whatever its case and outer spaces" {
 
 test "a row's own mistake is refused before its address, and a refusal changes nothing" {
   var book = demo_book()
-  email = each("ann@acme.example", "who@nowhere.example")
+  email = each("ann@acme.example", "who@nowhere.example", "mailto:ann@acme.example", "")
   expect book.record_outreach(today, email, "emailed") fails :unknown_outcome("emailed")
   expect book.record_outreach(today, email, "opt_out", january(9)) fails :unknown_outcome(_)
   expect book.record_outreach(today, email, "call back") fails :bad_until

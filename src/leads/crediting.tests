@@ -230,7 +230,8 @@ test "however many people are in a cell, no company gains from another's" (
     if as_contact { book.add_contact(cell, "") }
     book.record(today, cell, "call")
   } catch Refusal(refusal) {
-    expect refusal == :unmatched(cell) and not others.is_empty()
+    expected: Refusal = if as_contact { :bad_email(cell) } else { :unmatched(cell) }
+    expect refusal == expected and not others.is_empty()
     return
   }
 

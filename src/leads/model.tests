@@ -79,9 +79,12 @@ fn book_of(setup: Setup, deeds: [Deed]) -> Book {
   })
 
   for company in ["Acme", "Birch"] { book.add_company(company, []) }
-  for person in Person.all { book.add_contact(person.name, person.company, person.role) }
+  for person in Person.all {
+    book.add_contact("{person.name}@mail.example", person.company, person.role)
+  }
+
   for deed in deeds {
-    book.record(date(deed.day), deed.person.name, deed.kind.name)
+    book.record(date(deed.day), "{deed.person.name}@mail.example", deed.kind.name)
   }
 
   book
