@@ -705,3 +705,39 @@ test "activity that isn't by a single bare address is unmatched" with scenarios 
     }
   })
 }
+
+const joined_rows: Str =
+  "a cell of several lines starts or ends with a comma, so a stray quote may have joined rows"
+
+test "ditto marks that swallow rows are refused, and other long notes are read" with scenarios {
+  with_warm_fir(() => {
+    write_file(
+      "demo/outreach.csv",
+      "date,email,outcome,notes\n"
+        + "2026-10-03,al@fir.example,no answer,\"\n"
+        + "2026-10-04,bo@fir.example,opt out,asked by phone\n"
+        + "2026-10-05,al@fir.example,no answer,\"\n",
+    )
+    expect refusal_of("calls") == "outreach.csv: line 2: {joined_rows}"
+
+    write_file(
+      "demo/outreach.csv",
+      "date,email,outcome,notes\n"
+        + "2026-10-04,bo@fir.example,opt out,\"asked by phone,\nand again by mail\"\n"
+        + "2026-10-05,al@fir.example,no answer,\"\"\"\"\n",
+    )
+    expect held() == [nobody_at_fir]
+  })
+}
+
+test "ditto marks in a middle column of activity are refused" with scenarios {
+  with_warm_fir(() => {
+    write_file(
+      "demo/activity.csv",
+      "date,notes,email,action\n"
+        + "2027-01-06,\",bo@fir.example,demo request\n"
+        + "2027-01-06,\",al@fir.example,webinar\n",
+    )
+    expect refusal_of("rank") == "activity.csv: line 2: {joined_rows}"
+  })
+}
