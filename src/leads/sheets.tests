@@ -205,3 +205,77 @@ test "unmatched outreach is skipped only on request, and is returned" {
     == [BadRow { line: 2, message: `"x@y" belongs to no company` }]
   expect book == acme_book()
 }
+
+table Kind  | header: Str {
+  companies | "company,industry,employees,country"
+  contacts  | "email,company,role"
+  activity  | "date,email,action"
+  outreach  | "date,email,outcome"
+}
+
+// Returns a row that's accepted, and that differs from those with other numbers.
+fn Kind.row(self, number: Int) -> Text {
+  match self {
+    :companies => "Firm {number},Software,90,US"
+    :contacts => "p{number}@acme.example,Acme,Owner"
+    :activity => "2027-01-06,p{number}@acme.example,webinar"
+    :outreach => "2027-01-06,p{number}@acme.example,opt out"
+  }
+}
+
+fn Kind.load(self, edit book: Book, text: Str, unmatched: Unmatched = :skip) -> List<BadRow> {
+  match self {
+    :companies => {
+      add_companies(edit book, text)
+      []
+    }
+    :contacts => add_contacts(edit book, text, unmatched)
+    :activity => add_activity(edit book, text, unmatched)
+    :outreach => add_outreach(edit book, text, unmatched)
+  }
+}
+
+// What someone might type in a column of notes.
+table Note | text: Str {
+  empty    | ""
+  ditto    | `"`
+  quote    | `""""`
+  commas   | `",one line,"`
+  long     | "\"two,\n,lines\""
+  padded   | "\" ,\n, \""
+}
+
+type Column = Int where 0 <= it <= 4
+
+fn with_note(row: Str, note: Note, column: Column) -> Text {
+  var cells = row.split(',').list()
+  cells.insert(min(column, cells.size), note.text)
+  cells.join(",")
+}
+
+test "whatever is in its notes, a sheet loses no row unless it's refused" (
+  kind: Kind,
+  column: Column,
+  heading: Note,
+  notes: List<Note>,
+  is_from_windows: Bool,
+) {
+  rows = [copy kind.header] + List.filled_by(notes.size, number => kind.row(number))
+  var expected = acme_book(), book = acme_book(), text = "", ditto_lines = List<Int>()
+  _ = kind.load(edit expected, rows.join("\n"))
+  for at, note in [heading] + notes {
+    if note == :ditto { ditto_lines.push(text.count("\n") + 1) }
+    text.add(with_note(rows[at], note, column) + if is_from_windows { "\r\n" } else { "\n" })
+  }
+
+  skipped = kind.load(edit book, text) catch e {
+    expect not ditto_lines.is_empty()
+    if e is BadRow(row) {
+      expect row.line == ditto_lines[0] and row.message.contains("stray quote")
+    }
+
+    return
+  }
+
+  expect skipped.is_empty() and book == expected
+}
