@@ -57,6 +57,7 @@ None.
 - An activity is refused first for an unknown action, then for another activity's id, and then as
   unmatched. One that's skipped or refused doesn't use up its id.
 - A row of empty cells is passed over.
+- A header's cells are checked for stray quotes too. A cell has several lines if it has a line feed.
 - Activity dated after the day being scored is in neither the score nor the forecast, and the
   command says how much of it there is in the whole folder, leaving out repeats.
 - A blank attribute meets no criterion. A missing column, or text where the profile needs a whole

@@ -91,6 +91,12 @@ with any other address, such as `Bo <bo@fir.example>` or a blank, stops the run,
 **A bare address that doesn't match is another person.** An opt-out for `bo@fir.example` doesn't
 cover `bo+news@fir.example`, `b.lee@fir.example` or `'bo@fir.example`.
 
+A lone `"` in two rows, such as a ditto mark, makes one cell of all that's between them. So in any
+column of the four sheets, a cell of several lines whose very first or last character is a comma
+stops the run, even with `--skip-unmatched`. **Other cells of several lines are read as one cell,**
+so stray quotes that aren't beside a comma in that way, as in `"ditto` and `ditto"` in the last
+column, can still join rows with no warning.
+
 If exports may overlap, give each activity an id. A row with the id, date, address and action of an
 accepted one is a repeat, and counts toward nothing. Standard error says how many there were. The
 same id with another date, address or action stops the run, even with `--skip-unmatched`. Ids are

@@ -27,12 +27,12 @@ pub fn add_companies(edit book: Book, text: Str) fails BadRow | csv.ParseError {
       and Book.add_company never failed
   }
 
-  var rows = reader(text, ["company"])
-  while next_row(edit rows) {
-    attributes = List.filled_by(rows.names.size, at => (rows.names[at], rows.row[at]))
-    domains = (rows.get("domains") else "").words().map(domain => copy domain)
-    book.add_company(cell(rows, "company"), attributes, domains) catch e {
-      fail BadRow { line: rows.line, message: "{e}" }
+  var sheet = Sheet.new(text, ["company"])
+  while next_row(edit sheet) {
+    attributes = List.filled_by(sheet.names.size, at => (sheet.names[at], sheet.rows.row[at]))
+    domains = sheet.cell("domains").words().map(domain => copy domain)
+    book.add_company(sheet.cell("company"), attributes, domains) catch e {
+      fail BadRow { line: sheet.rows.line, message: "{e}" }
     }
   }
 }
@@ -52,10 +52,10 @@ pub fn add_contacts(edit book: Book, text: Str, unmatched: Unmatched = :refuse) 
 
   claim if succeeds and unmatched == :refuse { result.is_empty() }
 
-  var rows = reader(text, ["email", "company", "role"]), skipped = List<BadRow>()
-  while next_row(edit rows) {
-    book.add_contact(cell(rows, "email"), cell(rows, "company"), cell(rows, "role")) catch refusal {
-      skipped.push(skip_or_fail(refusal, rows.line, unmatched))
+  var sheet = Sheet.new(text, ["email", "company", "role"]), skipped = List<BadRow>()
+  while next_row(edit sheet) {
+    book.add_contact(sheet.cell("email"), sheet.cell("company"), sheet.cell("role")) catch refusal {
+      skipped.push(skip_or_fail(refusal, sheet.rows.line, unmatched))
     }
   }
 
@@ -78,12 +78,12 @@ pub fn add_activity(edit book: Book, text: Str, unmatched: Unmatched = :refuse) 
 
   claim if succeeds and unmatched == :refuse { result.is_empty() }
 
-  var rows = reader(text, ["date", "email", "action"]), skipped = List<BadRow>()
-  while next_row(edit rows) {
-    date = parse_date(cell(rows, "date"), rows.line)
-    id = rows.get("activity_id") else ""
-    book.record(date, cell(rows, "email"), cell(rows, "action"), id) catch refusal {
-      skipped.push(skip_or_fail(refusal, rows.line, unmatched))
+  var sheet = Sheet.new(text, ["date", "email", "action"]), skipped = List<BadRow>()
+  while next_row(edit sheet) {
+    date = parse_date(sheet.cell("date"), sheet.rows.line)
+    id = sheet.cell("activity_id")
+    book.record(date, sheet.cell("email"), sheet.cell("action"), id) catch refusal {
+      skipped.push(skip_or_fail(refusal, sheet.rows.line, unmatched))
     }
   }
 
@@ -106,63 +106,81 @@ pub fn add_outreach(edit book: Book, text: Str, unmatched: Unmatched = :refuse) 
 
   claim if succeeds and unmatched == :refuse { result.is_empty() }
 
-  names = reader(text, ["date", "email", "outcome"]).names
-  fewest_cells = if names.last() == "until" { names.size - 1 } else { names.size }
-
-  // A reader that knows the names would refuse the shorter rows.
-  var rows = csv.reader(text, ','), skipped = List<BadRow>()
-  _ = rows.next()
-  while next_row(edit rows) {
-    if not (fewest_cells <= rows.row.size <= names.size) {
-      fail csv.ParseError { line: rows.line, kind: :wrong_cell_count }
+  var sheet = Sheet.new(text, ["date", "email", "outcome"]), skipped = List<BadRow>()
+  most_cells = sheet.names.size
+  fewest_cells = if sheet.names.last() == "until" { most_cells - 1 } else { most_cells }
+  while next_row(edit sheet, allows_any_length: true) {
+    if not (fewest_cells <= sheet.rows.row.size <= most_cells) {
+      fail csv.ParseError { line: sheet.rows.line, kind: :wrong_cell_count }
     }
 
-    date = parse_date(cell_or_blank(names, rows.row, "date"), rows.line)
-    email = cell_or_blank(names, rows.row, "email")
-    outcome = cell_or_blank(names, rows.row, "outcome")
-    written_until = cell_or_blank(names, rows.row, "until")
+    date = parse_date(sheet.cell("date"), sheet.rows.line)
+    email = sheet.cell("email")
+    outcome = sheet.cell("outcome")
+    written_until = sheet.cell("until")
     until: time.Date? = if written_until.is_blank() {
       none
     } else {
-      parse_date(written_until, rows.line)
+      parse_date(written_until, sheet.rows.line)
     }
 
     book.record_outreach(date, email, outcome, until) catch refusal {
-      skipped.push(skip_or_fail(refusal, rows.line, unmatched))
+      skipped.push(skip_or_fail(refusal, sheet.rows.line, unmatched))
     }
   }
 
   skipped
 }
 
-fn reader(text: Str, needed_columns: [Str]) -> csv.Reader {
-  var rows = csv.named_reader(text, ',')
-  rows.rename_columns(name => unicode.name_key(name))
+// The reader isn't told the columns' names, or it would refuse a row for its length before we could
+// see that it's several rows joined.
+type Sheet { names: List<Text>, rows: csv.Reader }
+
+fn Sheet.new(text: Str, needed_columns: [Str]) -> Sheet {
+  var rows = csv.reader(text, ',')
+  if rows.next() { refuse_joined_rows(rows) }
+
+  var header = csv.named_reader(text, ',')
+  header.rename_columns(name => unicode.name_key(name))
   for column in needed_columns {
-    if not rows.names.has(column) {
-      fail BadRow { line: rows.line, message: "there's no column \"{column}\"" }
+    if not header.names.has(column) {
+      fail BadRow { line: header.line, message: "there's no column \"{column}\"" }
     }
   }
 
-  rows
+  Sheet { names: header.names, rows }
 }
 
 // Passes over rows of empty cells, which a spreadsheet writes for rows that were cleared.
-fn next_row(edit rows: csv.Reader) -> Bool {
-  while rows.next() {
-    if not rows.row.all(text => text.is_blank()) { return true }
+fn next_row(edit sheet: Sheet, allows_any_length: Bool = false) -> Bool {
+  while sheet.rows.next() {
+    refuse_joined_rows(sheet.rows)
+    if sheet.rows.row.size != sheet.names.size and not allows_any_length {
+      fail csv.ParseError { line: sheet.rows.line, kind: :wrong_cell_count }
+    }
+
+    if not sheet.rows.row.all(text => text.is_blank()) { return true }
   }
 
   false
 }
 
-fn cell(rows: csv.Reader, column: Str) -> Str {
-  rows.get(column) else panic("the reader checked that the column is there")
+// Two lone quotes, typed as ditto marks, make one cell of all that's between them. It starts with
+// the comma after the first, or ends with the comma before the second.
+fn refuse_joined_rows(rows: csv.Reader) {
+  if rows.row.any(cell => (cell.starts_with(",") or cell.ends_with(",")) and cell.has('\n')) {
+    fail BadRow {
+      line: rows.line,
+      message: "a cell of several lines starts or ends with a comma, "
+        + "so a stray quote may have joined rows",
+    }
+  }
 }
 
-fn cell_or_blank(names: [Text], row: [Text], column: Str) -> Str {
-  at = names.find(column) else return ""
-  row.get(at) else ""
+// It's blank if the sheet has no such column, or the row leaves it off.
+fn Sheet.cell(self, column: Str) -> Str {
+  at = @names.find(column) else return ""
+  @rows.row.get(at) else ""
 }
 
 fn parse_date(written: Str, line: Int) -> time.Date {

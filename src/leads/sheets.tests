@@ -279,3 +279,13 @@ test "whatever is in its notes, a sheet loses no row unless it's refused" (
 
   expect skipped.is_empty() and book == expected
 }
+
+test "ditto marks in two columns are refused as such, though their row has the wrong length" {
+  for rows in [
+    "\",2027-01-06,a@acme.example,webinar,\n,2027-01-06,a@acme.example,webinar,\"",
+    ",2027-01-06,a@acme.example,webinar,\"\n,\",a@acme.example,webinar,",
+  ] {
+    refusal = refusal_of("notes,date,email,action,more\n\n{rows}")
+    expect refusal.starts_with("line 3: ") and refusal.contains("stray quote")
+  }
+}
