@@ -289,3 +289,53 @@ test "ditto marks in two columns are refused as such, though their row has the w
     expect refusal.starts_with("line 3: ") and refusal.contains("stray quote")
   }
 }
+
+const today = time.Date { year: 2027, month: 1, day: 6 }
+const fir_row: Str = "Fir Systems,fir.example,Software,200,US"
+
+fn companies_sheet(rows: [Str]) -> Text {
+  "company,domains,industry,employees,country\n{rows.join("\n")}"
+}
+
+fn fir_book() -> Book {
+  var book = Book.new(demo_playbook())
+  add_companies(edit book, companies_sheet([fir_row]))
+  book
+}
+
+test "a sheet of activity that's refused and then mended counts once" {
+  var book = fir_book()
+  webinar: Str = "2027-01-06,bo@fir.example,webinar"
+  misspelled = "date,email,action\n{webinar}\n2027-01-06,bo@fir.example,emial open\n"
+  expect add_activity(edit book, misspelled) fails BadRow { line: 3, .. }
+  expect top_score(book) == 0
+  _ = add_activity(edit book, misspelled.replace("emial", "email"))
+  expect top_score(book) == 16
+
+  undated =
+    "date,email,action,activity_id\n{webinar},w1\n{webinar},w1\nsoon,bo@fir.example,webinar,"
+  expect add_activity(edit book, undated) fails BadRow { line: 4, .. }
+  expect top_score(book) == 16 and book.repeat_count == 0
+  expect book.record(today, "bo@fir.example", "demo request", "w1") == :added
+  expect top_score(book) == 56
+}
+
+test "a refused sheet of companies, contacts or outreach doesn't keep its first rows" {
+  var book = fir_book()
+  book.record(today, "bo@fir.example", "demo request")
+
+  expect add_companies(edit book, companies_sheet([
+    "Oak,oak.example,Software,200,US",
+    fir_row,
+  ])) fails BadRow { line: 3, .. }
+  expect book.rank(today).map(lead => lead.company) == ["Fir Systems"]
+
+  contacts: Str = "email,company,role\nbo@fir.example,Fir Systems,Legal\nal@fir.example,Nowhere,"
+  expect add_contacts(edit book, contacts) fails BadRow { line: 3, .. }
+  expect book.calls(today) is [call] and call.email == "bo@fir.example" and call.role is none
+  book.add_contact("bo@fir.example", "Fir Systems", "Finance")
+
+  rows: Str = "2027-01-06,bo@fir.example,customer\n2027-01-06,bo@fir.example,emailed"
+  expect add_outreach(edit book, "date,email,outcome\n{rows}") fails BadRow { line: 3, .. }
+  expect book.calls(today).map(listed => listed.why) == [:new]
+}
