@@ -21,6 +21,8 @@ pub type Unmatched = refuse | skip
 // Needs the column `company`, and one for each attribute in the profile. If there's a column
 // `domains`, it lists them with spaces between.
 pub fn add_companies(edit book: Book, text: Str) fails BadRow | csv.ParseError {
+  claim if fails { identical(book, old book) }
+
   // Each row that's read is added to the book, or stops the run.
   claim if succeeds {
     Book.add_company.calls.size == next_row.calls.count(call => call.result == true)
@@ -40,6 +42,8 @@ pub fn add_companies(edit book: Book, text: Str) fails BadRow | csv.ParseError {
 // Needs the columns `email`, `company` and `role`. Returns the rows that were skipped.
 pub fn add_contacts(edit book: Book, text: Str, unmatched: Unmatched = :refuse) -> List<BadRow>
     fails BadRow | csv.ParseError {
+  claim if fails { identical(book, old book) }
+
   // Each row that's read is offered to the book, and each that's refused is returned or stops the
   // run.
   claim if succeeds {
@@ -66,6 +70,8 @@ pub fn add_contacts(edit book: Book, text: Str, unmatched: Unmatched = :refuse) 
 // were skipped. Repeats aren't among those, and are counted in `book.repeat_count`.
 pub fn add_activity(edit book: Book, text: Str, unmatched: Unmatched = :refuse) -> List<BadRow>
     fails BadRow | csv.ParseError {
+  claim if fails { identical(book, old book) }
+
   // Each row that's read is offered to the book, and each that's refused is returned or stops the
   // run.
   claim if succeeds {
@@ -94,6 +100,8 @@ pub fn add_activity(edit book: Book, text: Str, unmatched: Unmatched = :refuse) 
 // a row may leave its cell off. Returns the rows that were skipped.
 pub fn add_outreach(edit book: Book, text: Str, unmatched: Unmatched = :refuse) -> List<BadRow>
     fails BadRow | csv.ParseError {
+  claim if fails { identical(book, old book) }
+
   // Each row that's read is offered to the book, and each that's refused is returned or stops the
   // run.
   claim if succeeds {
