@@ -14,7 +14,7 @@ None.
    without my being told.
 7. The same accepted contacts, activities and outreach give the same leads and lists, whether each
    contact was added before or after their activity and outreach.
-8. A contact, an activity or an outreach row that's refused changes nothing.
+8. A contact, an activity, an outreach row or a whole sheet that's refused changes nothing.
 9. However often an activity with an id is given, it counts once.
 10. Whoever I'm told to ring is a single bare address that I gave, and hasn't opted out. A customer
     is never up for a call.

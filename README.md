@@ -168,7 +168,9 @@ number of rows that a day's lists leave out. A playbook that's built in code has
 `fast_track: FastTrack { band: "hot", days: 7 }`, and its points have the reason `:fast_track`.
 
 [demo/example.stet](demo/example.stet) is a whole program. [leads.stet](src/leads/leads.stet) lists
-the types, and [sheets.stet](src/leads/sheets.stet) fills a Book from CSV text.
+the types, and [sheets.stet](src/leads/sheets.stet) fills a Book from CSV text. A sheet that's
+refused changes nothing, so you can mend it and load it again. Skipping an unmatched row doesn't
+refuse its sheet.
 
 ## What's proved
 These hold for every playbook and all activity and outreach, whenever the library gives an answer.

@@ -1,6 +1,6 @@
 // A Book takes companies, and then their contacts and what people did, in any order. It ranks the
 // companies on any day.
-part calling
+part batches, calling
 
 import json { Json }
 import time { Date, DayNumber }
@@ -179,31 +179,65 @@ pub fn Book.add_company(edit self, name: Str, attributes: [(Text, Text)], domain
   claim identical(@activities_by_id, old @activities_by_id) and @repeat_count == old @repeat_count
   claim @outreach == old @outreach
 
+  company = @check_company(CompanyBatch {}, name, attributes, domains)
+  put_domains(edit @company_keys_by_domain, domains, name_key(name))
+  @companies[name_key(name)] = company
+}
+
+fn Book.check_company(
+  self,
+  batch: CompanyBatch,
+  name: Str,
+  attributes: [(Text, Text)],
+  domains: [Text],
+) -> Company fails Refusal | BadAttribute {
+  claim (fails Refusal)
+    == (name_key(name).is_empty()
+      or @companies.has(name_key(name))
+      or batch.companies.has(name_key(name))
+      or any domain in domains {
+        not is_bare_domain(name_key(domain))
+          or @company_keys_by_domain.has(name_key(domain))
+          or batch.company_keys_by_domain.has(name_key(domain))
+      })
+
   key = name_key(name)
   if key.is_empty() { fail Refusal.blank_company }
-  if @companies.has(key) { fail Refusal.repeated_company(name) }
+  if @companies.has(key) or batch.companies.has(key) { fail Refusal.repeated_company(name) }
   for domain in domains {
     domain_key = name_key(domain)
     if not is_bare_domain(domain_key) { fail Refusal.bad_domain(domain) }
-    if @company_keys_by_domain.has(domain_key) { fail Refusal.shared_domain(domain) }
+    if @company_keys_by_domain.has(domain_key) or batch.company_keys_by_domain.has(domain_key) {
+      fail Refusal.shared_domain(domain)
+    }
   }
 
-  fit = @rubric.fit(attributes)
+  Company { name: unicode.trim(name), fit: @rubric.fit(attributes) }
+}
+
+fn put_domains(edit owners: Map<Text, Text>, domains: [Text], company_key: Text) {
+  claim every key: Text {
+    owners.get(key)
+      == if domains.any(domain => name_key(domain) == key) {
+        company_key
+      } else {
+        (old owners).get(key)
+      }
+  }
+
   for at, domain in domains {
     // The domains so far are this company's, and every other keeps its owner.
-    invariant every other: Text {
-      @company_keys_by_domain.get(other)
-        == if domains[..at].any(done => name_key(done) == other) {
-          key
+    invariant every key: Text {
+      owners.get(key)
+        == if domains[..at].any(done => name_key(done) == key) {
+          company_key
         } else {
-          (old @company_keys_by_domain).get(other)
+          (old owners).get(key)
         }
     }
 
-    @company_keys_by_domain[name_key(domain)] = key
+    owners[name_key(domain)] = company_key
   }
-
-  @companies[key] = Company { name: unicode.trim(name), fit }
 }
 
 // This catches a URL, an address or a list that's given as a domain, which would never match.
@@ -251,21 +285,59 @@ pub fn Book.add_contact(edit self, email: Str, company: Str, role: Str = "") fai
   claim @has_companies_of(old self)
   claim identical(self, Book { ..old self, contacts: @contacts, companies: @companies })
 
+  (address, contact) = @check_contact(ContactBatch {}, email, company, role)
+  @keep_contact(address, contact)
+}
+
+// Returns the contact and their address.
+fn Book.check_contact(
+  self,
+  batch: ContactBatch,
+  email: Str,
+  company: Str,
+  role: Str,
+) -> (Text, Contact) fails Refusal {
   address = bare_address(email)
-  former_key: Text? = @find_owner(address)
+  known = batch.contacts.get(address) else @contacts.get(address)
   var company_key = name_key(company)
-  if company_key.is_empty() { company_key = former_key else fail Refusal.unmatched(email) }
+  if company_key.is_empty() {
+    company_key = if known is some(earlier) {
+      earlier.company_key
+    } else {
+      @find_owner(address) else fail Refusal.unmatched(email)
+    }
+  }
+
   if not @companies.has(company_key) { fail Refusal.unknown_company(company) }
   role_key = name_key(role)
   contact = Contact { company_key, role: if role_key.is_empty() { none } else { role_key } }
-  if @contacts.get(address) is some(known) and known != contact {
-    fail Refusal.conflicting_contact(email)
+  if known is some(earlier) and earlier != contact { fail Refusal.conflicting_contact(email) }
+  (address, contact)
+}
+
+// Says that a contact's company is listed, and that they're new or as the book has them.
+spec fn Book.admits(self, address: Text, contact: Contact) -> Bool {
+  is_bare(address)
+    and @companies.has(contact.company_key)
+    and (@contacts.get(address) is not some(known) or known == contact)
+}
+
+fn Book.keep_contact(edit self, address: Text, contact: Contact) {
+  proved require @admits(address, contact)
+
+  claim every key: Text {
+    @contacts.get(key) == if key == address { contact } else { (old @contacts).get(key) }
   }
 
+  claim every key: Text { @deeds_of(key) == (old self).deeds_of(key) }
+  claim @has_companies_of(old self)
+  claim identical(self, Book { ..old self, contacts: @contacts, companies: @companies })
+
+  former_key: Text? = @find_owner(address)
   @contacts[address] = contact
-  if former_key is some(former) and former != company_key {
+  if former_key is some(former) and former != contact.company_key {
     if @companies[former].deeds_by_address.swap_remove(address) is some(deeds) {
-      @companies[company_key].deeds_by_address[address] = deeds
+      @companies[contact.company_key].deeds_by_address[address] = deeds
     }
   }
 }
@@ -346,23 +418,75 @@ pub fn Book.record(
     repeat_count: @repeat_count,
   })
 
-  action =
-    @action_positions.get(name_key(action_name)) else fail Refusal.unknown_action(action_name)
-  address = name_key(email)
-  deed = Deed { day: date.day_number(), action }
   id_key = unicode.trim(id)
-  if @activities_by_id.get(id_key) is some(known) {
-    if known.address != address or known.deed != deed { fail Refusal.conflicting_id(id_key) }
+  activity = @check_activity(ActivityBatch {}, date, email, action_name, id_key) else {
     @repeat_count += 1
     return :repeat
   }
 
-  if not is_bare(address) { fail Refusal.unmatched(email) }
-  company_key = @find_owner(address) else fail Refusal.unmatched(email)
-  edit company = @companies.get(company_key) else panic("a contact's company is listed")
-  company.deeds_by_address.get_or_insert(address, []).push(deed)
-  if not id_key.is_empty() { @activities_by_id[id_key] = Activity { address, deed } }
+  @keep_deeds(activity.address, [activity.deed])
+  if not id_key.is_empty() { @activities_by_id[id_key] = activity }
   :added
+}
+
+// Returns none for a repeat.
+fn Book.check_activity(
+  self,
+  batch: ActivityBatch,
+  date: Date,
+  email: Str,
+  action_name: Str,
+  id_key: Str,
+) -> Activity? fails Refusal {
+  spec action_at = @playbook.find_action(action_name)
+  spec earlier = batch.activities_by_id.get(id_key) else @activities_by_id.get(id_key)
+  spec is_same = earlier is some(first)
+    and first.address == name_key(email)
+    and first.deed.day == date.day_number()
+    and action_at == first.deed.action
+
+  // The batch's ids are in use, just as the book's are.
+  claim (fails :unknown_action(_)) == (action_at is none)
+  claim (fails :conflicting_id(_))
+    == (action_at is not none and earlier is not none and not is_same)
+  claim (fails :unmatched(_))
+    == (action_at is not none
+      and earlier is none
+      and (not is_bare(name_key(email)) or @owner(name_key(email)) is none))
+  claim if succeeds { (result is none) == is_same }
+
+  action =
+    @action_positions.get(name_key(action_name)) else fail Refusal.unknown_action(action_name)
+  activity = Activity { address: name_key(email), deed: Deed { day: date.day_number(), action } }
+  if (batch.activities_by_id.get(id_key) else @activities_by_id.get(id_key)) is some(known) {
+    if known != activity { fail Refusal.conflicting_id(id_key) }
+    return none
+  }
+
+  if not is_bare(activity.address) or @find_owner(activity.address) is none {
+    fail Refusal.unmatched(email)
+  }
+
+  activity
+}
+
+fn Book.keep_deeds(edit self, address: Text, deeds: [Deed]) {
+  proved require is_bare(address) and @owner(address) is not none
+
+  claim every key: Text {
+    @deeds_of(key) == (old self).deeds_of(key) + if key == address { deeds } else { [] }
+  }
+
+  claim every key: Text {
+    @owner(address) == key or @companies.get(key) == (old @companies).get(key)
+  }
+
+  claim @has_companies_of(old self)
+  claim identical(self, Book { ..old self, companies: @companies })
+
+  company_key = @find_owner(address) else panic("the address was checked")
+  edit company = @companies.get(company_key) else panic("a contact's company is listed")
+  company.deeds_by_address.get_or_insert(address, []).extend(deeds)
 }
 
 // The key of the company that an address belongs to. A contact's own comes before their domain's.

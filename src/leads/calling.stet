@@ -40,10 +40,15 @@ pub fn Book.record_outreach(edit self, date: Date, email: Str, outcome: Str, unt
 
   claim identical(self, Book { ..old self, outreach: @outreach })
 
+  @outreach.push(@check_outreach(date, email, outcome, until))
+}
+
+fn Book.check_outreach(self, date: Date, email: Str, outcome: Str, until: Date?) -> Row
+    fails Refusal {
   known_outcome = @outcome_of(outcome, date, until)
   row = Row { address: bare_address(email), day: date.day_number(), outcome: known_outcome }
   if @find_owner(row.address) is none { fail Refusal.unmatched(email) }
-  @outreach.push(row)
+  row
 }
 
 fn Book.outcome_of(self, name: Str, date: Date, until: Date?) -> Outcome fails Refusal {

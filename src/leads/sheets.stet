@@ -1,11 +1,12 @@
 // Fills a Book from CSV text, as a CRM or a spreadsheet exports it. Columns are found by name, in
-// any order and any case, and others are ignored. If a row is refused, those above it stay added.
+// any order and any case, and others are ignored. A sheet that's refused changes nothing.
 
 pub module
 
 import csv
 import time
 import unicode
+import ./book { ActivityBatch, CompanyBatch, ContactBatch, OutreachBatch }
 import ./leads { Book, Refusal }
 
 // A row that couldn't be used. The header is line 1.
@@ -22,47 +23,53 @@ pub type Unmatched = refuse | skip
 // `domains`, it lists them with spaces between.
 pub fn add_companies(edit book: Book, text: Str) fails BadRow | csv.ParseError {
   claim if fails { identical(book, old book) }
+  claim if succeeds { Book.take_companies.calls.size == 1 }
 
   // Each row that's read is added to the book, or stops the run.
   claim if succeeds {
-    Book.add_company.calls.size == next_row.calls.count(call => call.result == true)
-      and Book.add_company never failed
+    CompanyBatch.add.calls.size == next_row.calls.count(call => call.result == true)
+      and CompanyBatch.add never failed
   }
 
-  var sheet = Sheet.new(text, ["company"])
+  var sheet = Sheet.new(text, ["company"]), batch = CompanyBatch.new()
   while next_row(edit sheet) {
     attributes = List.filled_by(sheet.names.size, at => (sheet.names[at], sheet.rows.row[at]))
     domains = sheet.cell("domains").words().map(domain => copy domain)
-    book.add_company(sheet.cell("company"), attributes, domains) catch e {
+    batch.add(book, sheet.cell("company"), attributes, domains) catch e {
       fail BadRow { line: sheet.rows.line, message: "{e}" }
     }
   }
+
+  book.take_companies(batch)
 }
 
 // Needs the columns `email`, `company` and `role`. Returns the rows that were skipped.
 pub fn add_contacts(edit book: Book, text: Str, unmatched: Unmatched = :refuse) -> List<BadRow>
     fails BadRow | csv.ParseError {
   claim if fails { identical(book, old book) }
+  claim if succeeds { Book.take_contacts.calls.size == 1 }
 
   // Each row that's read is offered to the book, and each that's refused is returned or stops the
   // run.
   claim if succeeds {
-    Book.add_contact.calls.size == next_row.calls.count(call => call.result == true)
+    ContactBatch.add.calls.size == next_row.calls.count(call => call.result == true)
   }
 
   claim if succeeds {
-    result.size == Book.add_contact.calls.count(call => call.result is none)
+    result.size == ContactBatch.add.calls.count(call => call.result is none)
   }
 
   claim if succeeds and unmatched == :refuse { result.is_empty() }
 
   var sheet = Sheet.new(text, ["email", "company", "role"]), skipped = List<BadRow>()
+  var batch = ContactBatch.new()
   while next_row(edit sheet) {
-    book.add_contact(sheet.cell("email"), sheet.cell("company"), sheet.cell("role")) catch refusal {
+    batch.add(book, sheet.cell("email"), sheet.cell("company"), sheet.cell("role")) catch refusal {
       skipped.push(skip_or_fail(refusal, sheet.rows.line, unmatched))
     }
   }
 
+  book.take_contacts(batch)
   skipped
 }
 
@@ -71,28 +78,31 @@ pub fn add_contacts(edit book: Book, text: Str, unmatched: Unmatched = :refuse) 
 pub fn add_activity(edit book: Book, text: Str, unmatched: Unmatched = :refuse) -> List<BadRow>
     fails BadRow | csv.ParseError {
   claim if fails { identical(book, old book) }
+  claim if succeeds { Book.take_activity.calls.size == 1 }
 
   // Each row that's read is offered to the book, and each that's refused is returned or stops the
   // run.
   claim if succeeds {
-    Book.record.calls.size == next_row.calls.count(call => call.result == true)
+    ActivityBatch.add.calls.size == next_row.calls.count(call => call.result == true)
   }
 
   claim if succeeds {
-    result.size == Book.record.calls.count(call => call.result is none)
+    result.size == ActivityBatch.add.calls.count(call => call.result is none)
   }
 
   claim if succeeds and unmatched == :refuse { result.is_empty() }
 
   var sheet = Sheet.new(text, ["date", "email", "action"]), skipped = List<BadRow>()
+  var batch = ActivityBatch.new()
   while next_row(edit sheet) {
     date = parse_date(sheet.cell("date"), sheet.rows.line)
     id = sheet.cell("activity_id")
-    book.record(date, sheet.cell("email"), sheet.cell("action"), id) catch refusal {
+    batch.add(book, date, sheet.cell("email"), sheet.cell("action"), id) catch refusal {
       skipped.push(skip_or_fail(refusal, sheet.rows.line, unmatched))
     }
   }
 
+  book.take_activity(batch)
   skipped
 }
 
@@ -101,20 +111,22 @@ pub fn add_activity(edit book: Book, text: Str, unmatched: Unmatched = :refuse) 
 pub fn add_outreach(edit book: Book, text: Str, unmatched: Unmatched = :refuse) -> List<BadRow>
     fails BadRow | csv.ParseError {
   claim if fails { identical(book, old book) }
+  claim if succeeds { Book.take_outreach.calls.size == 1 }
 
   // Each row that's read is offered to the book, and each that's refused is returned or stops the
   // run.
   claim if succeeds {
-    Book.record_outreach.calls.size == next_row.calls.count(call => call.result == true)
+    OutreachBatch.add.calls.size == next_row.calls.count(call => call.result == true)
   }
 
   claim if succeeds {
-    result.size == Book.record_outreach.calls.count(call => call.result is none)
+    result.size == OutreachBatch.add.calls.count(call => call.result is none)
   }
 
   claim if succeeds and unmatched == :refuse { result.is_empty() }
 
   var sheet = Sheet.new(text, ["date", "email", "outcome"]), skipped = List<BadRow>()
+  var batch = OutreachBatch.new()
   most_cells = sheet.names.size
   fewest_cells = if sheet.names.last() == "until" { most_cells - 1 } else { most_cells }
   while next_row(edit sheet, allows_any_length: true) {
@@ -132,11 +144,12 @@ pub fn add_outreach(edit book: Book, text: Str, unmatched: Unmatched = :refuse) 
       parse_date(written_until, sheet.rows.line)
     }
 
-    book.record_outreach(date, email, outcome, until) catch refusal {
+    batch.add(book, date, email, outcome, until) catch refusal {
       skipped.push(skip_or_fail(refusal, sheet.rows.line, unmatched))
     }
   }
 
+  book.take_outreach(batch)
   skipped
 }
 
