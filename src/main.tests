@@ -741,3 +741,37 @@ test "ditto marks in a middle column of activity are refused" with scenarios {
     expect refusal_of("rank") == "activity.csv: line 2: {joined_rows}"
   })
 }
+
+test "an address is given as it was written, though ß still matches ss" with scenarios {
+  with_warm_fir(() => {
+    write_file(
+      "demo/companies.csv",
+      "company,domains,industry,employees,country\nFir Systems,weiß.example,Software,200,US\n",
+    )
+    write_owner("Bo@weiß.example")
+    write_activity(["2027-01-06,BO@WEISS.example,demo request"])
+    expect listed() == ["Fir Systems, warm, 40, bo@weiß.example, owner, new"]
+    expect run_command("calls demo --on 2027-01-06 --json").stdout
+      .contains(`"email":"bo@weiß.example"`)
+
+    write_outreach(["2027-01-06,bo@weiss.example,opt out"])
+    expect listed().is_empty() and held() == [nobody_at_fir]
+  })
+}
+
+test "someone who isn't a contact is named as their rows have it" with scenarios {
+  with_warm_fir(() => {
+    write_activity(["2027-01-06,νικος@fir.example,demo request"])
+    expect listed() == ["Fir Systems, warm, 40, νικος@fir.example, -, new"]
+
+    write_activity([])
+    sharp: Str = "2027-01-01,groß@fir.example,call back,2027-01-05"
+    plain: Str = "2027-01-01,GROSS@fir.example,call back,2027-01-05"
+    write_outreach([sharp])
+    expect listed() == ["Fir Systems, cold, 0, groß@fir.example, -, call back"]
+    for rows in [[sharp, plain], [plain, sharp]] {
+      write_outreach(rows)
+      expect listed() == ["Fir Systems, cold, 0, gross@fir.example, -, call back"]
+    }
+  })
+}

@@ -170,3 +170,13 @@ test "a rest may outlast the calendar" {
   expect held(book) == ["Acme Freight: resting -"]
   expect book.calls(Date { year: 9999, month: 12, day: 31 }).is_empty()
 }
+
+test "a contact's address isn't respelled, though their role is" {
+  var book = Book.new(demo_playbook())
+  book.add_company("Fir", [("industry", ""), ("employees", ""), ("country", "")], ["weiß.example"])
+  book.add_contact("Bo@weiß.example", "", "Außendienst")
+  book.record(today, "BO@WEISS.example", "demo request")
+  expect book.calls(today) is [call]
+    and call.email == "bo@weiß.example"
+    and call.role == "aussendienst"
+}
