@@ -2,6 +2,7 @@
 import time { Date }
 import ./book { Book, Refusal }
 import ./samples { demo_playbook }
+import ./sheets
 
 const today = Date { year: 2027, month: 1, day: 6 }
 
@@ -91,4 +92,100 @@ test "one piece is enough to decide, wherever it is" {
   odd: List<Piece> = each([piece], [piece, :letter], [:letter, piece], [:letter, piece, :letter])
   expect_right_answers(odd, [:letter])
   expect_right_answers([:letter], odd)
+}
+
+// These all match, and are in the order of their lower case's character numbers.
+table Way   | written: Str                | lower: Str {
+  combining | "Grosse\u{301}@fir.example" | "grosse\u{301}@fir.example"
+  plain     | " GROSSÉ@FIR.example "      | "grossé@fir.example"
+  sharp     | "groẞé@fir.example"         | "großé@fir.example"
+  long      | "Groſſé@fir.example"        | "groſſé@fir.example"
+}
+
+// An activity with an id is a repeat after the first. Those that are to come are dated next year.
+type Source =
+  | contact
+  | activity(has_id: Bool, is_to_come: Bool)
+  | outreach(is_to_come: Bool)
+  | refused
+
+data Mention { way: Way, source: Source }
+
+fn day_of(is_to_come: Bool) -> Date {
+  if is_to_come { Date { ..today, year: 2028 } } else { today }
+}
+
+const due = Date { year: 2028, month: 2, day: 1 }
+
+// Gives each mention by its own call.
+fn give_singly(edit book: Book, mentions: [Mention]) {
+  for Mention { way, source } in mentions {
+    match source {
+      :contact => book.add_contact(way.written, "")
+      :activity(has_id, is_to_come) => {
+        id = if has_id { "{is_to_come}" } else { "" }
+        book.record(day_of(is_to_come), way.written, "webinar", id)
+      }
+      :outreach(is_to_come) =>
+        book.record_outreach(day_of(is_to_come), way.written, "call back", due)
+      :refused => {
+        expect book.add_contact(way.written, "Nowhere") fails _
+        expect book.record(today, way.written, "emial open") fails _
+        expect book.record_outreach(today, way.written, "emailed") fails _
+      }
+    }
+  }
+}
+
+// Gives them in three sheets.
+fn give_in_sheets(edit book: Book, mentions: [Mention]) {
+  var contacts = "email,company,role\n", activity = "date,email,action,activity_id\n"
+  var outreach = "date,email,outcome,until\n"
+  for Mention { way, source } in mentions {
+    match source {
+      :contact => contacts.add("{way.written},,\n")
+      :activity(has_id, is_to_come) => {
+        id = if has_id { "{is_to_come}" } else { "" }
+        activity.add("{day_of(is_to_come)},{way.written},webinar,{id}\n")
+      }
+      :outreach(is_to_come) => outreach.add("{day_of(is_to_come)},{way.written},call back,{due}\n")
+      :refused => {}
+    }
+  }
+
+  _ = sheets.add_activity(edit book, activity)
+  _ = sheets.add_outreach(edit book, outreach)
+  _ = sheets.add_contacts(edit book, contacts)
+}
+
+// The ticket's rule.
+fn expected_way(mentions: [Mention]) -> Way? {
+  var contacts = List<Way>(), others = List<Way>()
+  for at, Mention { way, source } in mentions {
+    is_repeat = source is :activity(true, _) and mentions[..at].any(done => done.source == source)
+    if source == :contact { contacts.push(way) }
+    if source is :activity(_, _) | :outreach(_) and not is_repeat { others.push(way) }
+  }
+
+  contacts.min_by(way => Int(way)) else others.min_by(way => Int(way))
+}
+
+test "whoever is named is spelled in the first of the ways that were given" (
+  first: Way,
+  more: List<Mention>,
+) {
+  // The first mention has this person listed today.
+  whole = [Mention { way: first, source: :activity(true, false) }] + more
+  for size in 1..=whole.size {
+    mentions = whole[..size]
+    expected = expected_way(mentions) else panic("the first mention counts")
+    for cut in [0, size / 2, size] {
+      var book = fir_book()
+      give_in_sheets(edit book, mentions[..cut])
+      give_singly(edit book, mentions[cut..])
+      has_call_back = mentions.any(mention => mention.source == :outreach(false))
+      day = if has_call_back { due } else { today }
+      expect book.calls(day).map(call => call.email) == [expected.lower]
+    }
+  }
 }
