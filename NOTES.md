@@ -39,6 +39,8 @@ None.
   blank. A domain belongs to one company.
 - An address can't end in a curly apostrophe (’) either. An invisible character is one that Unicode
   calls a format character or ignorable by default, or the blank Braille pattern.
+- An address's lower case is Unicode's, so a capital Σ at the end of a word becomes ς. Ties between
+  people go by the form that's matched, in which ß is ss. A role is shown in that form.
 - A contact is refused first for their address, and then for their company.
 - A contact who names an unlisted company, one address with two companies or roles, a company that's
   listed twice and an unknown action are always refused, even with `--skip-unmatched`. Rows are

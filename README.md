@@ -60,7 +60,14 @@ how many. A company that isn't a customer is listed for the first of these that 
 
 The best person is the one whose own activity is worth most that day, with its fast tracks and with
 no ceiling. Ties go to the first address. Call backs come first, from the earliest `until`, and
-otherwise the order is `rank`'s. With `--held`, it shows every other company that isn't cold:
+otherwise the order is `rank`'s.
+
+An address is given as you wrote it, but in lower case and without its outer spaces. If you wrote it
+in several ways that match, such as with ß and with ss, it's the first by Unicode's character numbers
+among its contact rows. If it has none, it's the first among its accepted activity and outreach of
+any date, leaving out repeats.
+
+With `--held`, it shows every other company that isn't cold:
 
     Company        Band  Score  Why       Back on
     Corner Bakery  cool     25  resting   2027-01-16

@@ -189,3 +189,23 @@ test "whoever is named is spelled in the first of the ways that were given" (
     }
   }
 }
+
+// Addresses are matched and judged in lower case, which mustn't make a difference. Only a character
+// that has a lower case could.
+test "lower case changes neither which addresses match nor which are bare" {
+  for code in 0..=0x10_ffff {
+    c = Char.of(u32(code)) else continue
+    if unicode.lower_char(c) == c { continue }
+    for email in ["{c}@{c}", "a{c}@x", "{c}\u{323}\u{301}@x", "{c}\u{345}\u{301}@x"] {
+      expect address_of(email) == name_key(email) and is_bare(spelling_of(email)) == is_bare(email)
+    }
+  }
+}
+
+// ≮ is allowed, and matches a < with a combining stroke, which isn't.
+test "an address that isn't bare is unmatched, even in what would be a repeat" {
+  var book = fir_book()
+  book.record(today, "a≮b@fir.example", "webinar", "w1")
+  expect book.record(today, "a<\u{338}b@fir.example", "webinar", "w1") fails Refusal.unmatched(_)
+  expect book.repeat_count == 0
+}

@@ -78,7 +78,10 @@ internal fn Book.take_companies(edit self, take batch: CompanyBatch) {
   put_all(edit @company_keys_by_domain, take batch.company_keys_by_domain)
 }
 
-internal type ContactBatch { contacts: Map<Text, Contact> = Map() }
+internal type ContactBatch {
+  contacts: Map<Text, Contact> = Map(),
+  spellings: Spellings = Spellings.new(),
+}
 
 internal fn ContactBatch.new() -> ContactBatch { ContactBatch {} }
 
@@ -94,33 +97,41 @@ internal fn ContactBatch.add(edit self, book: Book, email: Str, company: Str, ro
   // It has the contact that was checked, and nobody is moved to another company or role.
   claim if succeeds {
     book.check_contact(old self, email, company, role) returns checked
-      and @contacts.get(name_key(email)) == checked.1
+      and @contacts.get(address_of(email)) == checked.1
   }
 
   claim every key: Text {
     before = (old @contacts).get(key)
-    @contacts.get(key) == before or (key == name_key(email) and before is none)
+    @contacts.get(key) == before or (key == address_of(email) and before is none)
   }
 
   (address, contact) = book.check_contact(self, email, company, role)
+  @spellings.add(address, spelling_of(email))
   @contacts[address] = contact
 }
 
-internal fn Book.take_contacts(edit self, batch: ContactBatch) {
+internal fn Book.take_contacts(edit self, take batch: ContactBatch) {
   proved require batch.fits(self)
 
-  claim has_both(@contacts, old @contacts, batch.contacts)
+  claim has_both(@contacts, old @contacts, old batch.contacts)
   claim every address: Text { @deeds_of(address) == (old self).deeds_of(address) }
   claim @has_companies_of(old self)
-  claim identical(self, Book { ..old self, contacts: @contacts, companies: @companies })
+  claim identical(self, Book {
+    ..old self,
+    contacts: @contacts,
+    companies: @companies,
+    contact_spellings: @contact_spellings,
+  })
 
   for address, contact in batch.contacts { @keep_contact(address, contact) }
+  @contact_spellings.add_all(take batch.spellings)
 }
 
 internal type ActivityBatch {
   deeds_by_address: Map<Text, List<Deed>> = Map(),
   activities_by_id: Map<Text, Activity> = Map(),
   repeat_count: Size = 0,
+  spellings: Spellings = Spellings.new(),
 }
   claim every id, activity in @activities_by_id {
     not id.is_empty() and any deed in @deeds_of(activity.address) { deed == activity.deed }
@@ -134,7 +145,7 @@ spec fn ActivityBatch.deeds_of(self, address: Str) -> [Deed] {
 
 // Says that the batch's addresses all belong to companies, and that its ids are new to the book.
 internal spec fn ActivityBatch.fits(self, book: Book) -> Bool {
-  (every address, _ in @deeds_by_address { is_bare(address) and book.owner(address) is not none })
+  (every address, _ in @deeds_by_address { book.owner(address) is not none })
     and every id, _ in @activities_by_id { not book.activities_by_id.has(id) }
 }
 
@@ -160,13 +171,13 @@ internal fn ActivityBatch.add(
   claim if succeeds and not is_repeat and book.playbook.find_action(action_name) is some(action) {
     deed = Deed { day: date.day_number(), action }
     @repeat_count == old @repeat_count
-      and @deeds_of(name_key(email)) == (old self).deeds_of(name_key(email)) + [deed]
+      and @deeds_of(address_of(email)) == (old self).deeds_of(address_of(email)) + [deed]
       and (unicode.trim(id).is_empty()
-        or @activities_by_id.get(unicode.trim(id)) == Activity { address: name_key(email), deed })
+        or @activities_by_id.get(unicode.trim(id)) == Activity { address: address_of(email), deed })
   }
 
   claim every other: Text {
-    (other == name_key(email) or @deeds_of(other) == (old self).deeds_of(other))
+    (other == address_of(email) or @deeds_of(other) == (old self).deeds_of(other))
       and (other == unicode.trim(id)
         or @activities_by_id.get(other) == (old @activities_by_id).get(other))
   }
@@ -178,6 +189,10 @@ internal fn ActivityBatch.add(
   }
 
   @deeds_by_address.get_or_insert(activity.address, []).push(activity.deed)
+  if not book.contacts.has(activity.address) {
+    @spellings.add(activity.address, spelling_of(email))
+  }
+
   if not id_key.is_empty() { @activities_by_id[id_key] = activity }
 }
 
@@ -196,6 +211,7 @@ internal fn Book.take_activity(edit self, take batch: ActivityBatch) {
     companies: @companies,
     activities_by_id: @activities_by_id,
     repeat_count: @repeat_count,
+    other_spellings: @other_spellings,
   })
 
   for address, deeds in batch.deeds_by_address {
@@ -209,11 +225,11 @@ internal fn Book.take_activity(edit self, take batch: ActivityBatch) {
 
   put_all(edit @activities_by_id, take batch.activities_by_id)
   @repeat_count += batch.repeat_count
+  @other_spellings.add_all(take batch.spellings)
 }
 
 // No outreach row is refused because of another.
-internal type OutreachBatch { rows: List<Row> = [] }
-  claim every row in @rows { is_bare(row.address) }
+internal type OutreachBatch { rows: List<Row> = [], spellings: Spellings = Spellings.new() }
 
 internal fn OutreachBatch.new() -> OutreachBatch { OutreachBatch {} }
 
@@ -227,17 +243,20 @@ internal fn OutreachBatch.add(
 ) fails Refusal {
   claim if fails { identical(self, old self) }
   claim if succeeds {
-    book.check_outreach(date, email, outcome, until) returns row and @rows == old @rows + [row]
+    book.check_outreach(date, email, outcome, until) returns added and @rows == old @rows + [added]
   }
 
-  @rows.push(book.check_outreach(date, email, outcome, until))
+  row = book.check_outreach(date, email, outcome, until)
+  if not book.contacts.has(row.address) { @spellings.add(row.address, spelling_of(email)) }
+  @rows.push(row)
 }
 
 internal fn Book.take_outreach(edit self, take batch: OutreachBatch) {
   claim @outreach == old @outreach + old batch.rows
-  claim identical(self, Book { ..old self, outreach: @outreach })
+  claim identical(self, Book { ..old self, outreach: @outreach, other_spellings: @other_spellings })
 
   @outreach.append(take batch.rows)
+  @other_spellings.add_all(take batch.spellings)
 }
 
 // Says that `whole` has the entries of `first` and `second`, and no others.

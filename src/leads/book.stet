@@ -6,7 +6,7 @@ import json { Json }
 import time { Date, DayNumber }
 import unicode { name_key }
 import ./account { Person, Why, WhyHeld }
-import ./address { is_bare }
+import ./address { Spellings, address_of, is_bare, spelling_of }
 import ./assessment { Assessment }
 import ./forecast { NoSuchDay }
 import ./interest { Event }
@@ -28,6 +28,8 @@ pub type Book {
   activities_by_id: Map<Text, Activity> = Map(),
   pub readonly repeat_count: Size = 0,  // how many activities were left out as repeats
   outreach: List<Row> = [],
+  contact_spellings: Spellings = Spellings.new(),
+  other_spellings: Spellings = Spellings.new(),  // from the rows of those who weren't contacts
 }
   // What's kept for speed agrees with the playbook.
   claim @playbook.is_indexed_by(@action_positions)
@@ -42,12 +44,6 @@ pub type Book {
   claim every key, company in @companies {
     every address, _ in company.deeds_by_address { @owner(address) == key }
   }
-  // Every address that could be named is bare.
-  claim every address, _ in @contacts { is_bare(address) }
-  claim every _, company in @companies {
-    every address, _ in company.deeds_by_address { is_bare(address) }
-  }
-  claim every row in @outreach { is_bare(row.address) }
   // Only an activity that counts uses up an id, so leaving out its repeats loses nothing.
   claim every id, activity in @activities_by_id {
     not id.is_empty() and any deed in @deeds_of(activity.address) { deed == activity.deed }
@@ -93,7 +89,7 @@ Refusal is Shown {
       :blank_email => bare_address_needed("")
       :bad_email(email) => bare_address_needed(email)
       :conflicting_contact(email) => "\"{email}\" is listed already, with another company or role"
-      :unmatched(email) if not is_bare(name_key(email)) => bare_address_needed(email)
+      :unmatched(email) if not is_bare(spelling_of(email)) => bare_address_needed(email)
       :unmatched(email) => "\"{email}\" belongs to no company"
       :unknown_action(name) => "the playbook has no action \"{name}\""
       :conflicting_id(id) => "the id \"{id}\" is used already, with another date, address or action"
@@ -105,17 +101,22 @@ Refusal is Shown {
 }
 
 fn bare_address_needed(email: Str) -> Text {
-  problem = if name_key(email).is_empty() { "this one is blank" } else { "\"{email}\" isn't one" }
+  problem = if spelling_of(email).is_empty() {
+    "this one is blank"
+  } else {
+    "\"{email}\" isn't one"
+  }
+
   "a single bare address is needed, and {problem}"
 }
 
 // A contact or an outreach row is never just unmatched for its address's shape, since skipping it
 // could lose an opt-out.
 fn bare_address(email: Str) -> Text fails Refusal {
-  address = name_key(email)
-  if address.is_empty() { fail Refusal.blank_email }
-  if not is_bare(address) { fail Refusal.bad_email(email) }
-  address
+  spelling = spelling_of(email)
+  if spelling.is_empty() { fail Refusal.blank_email }
+  if not is_bare(spelling) { fail Refusal.bad_email(email) }
+  name_key(spelling)
 }
 
 // There's no date to give as this company's cold day.
@@ -246,30 +247,30 @@ fn is_bare_domain(text: Str) -> Bool {
 }
 
 // If the company is blank, it's the one that the contact has already, or else their domain's. A
-// blank role is unknown, and earns no bonus. Adding the very same contact again does nothing.
-// Activity that's already recorded for them counts as if they'd been added first.
+// blank role is unknown, and earns no bonus. Adding the same contact again can only change how
+// they're spelled. Activity that's already recorded for them counts as if they'd been added first.
 pub fn Book.add_contact(edit self, email: Str, company: Str, role: Str = "") fails Refusal {
   spec owner = if name_key(company).is_empty() {
-    (old self).owner(name_key(email))
+    (old self).owner(address_of(email))
   } else {
     name_key(company)
   }
 
   // Someone new is accepted if their address is bare and their company is listed.
-  claim if not (old @contacts).has(name_key(email)) {
-    succeeds == (is_bare(name_key(email)) and owner is some(key) and @companies.has(key))
+  claim if not (old @contacts).has(address_of(email)) {
+    succeeds == (is_bare(spelling_of(email)) and owner is some(key) and @companies.has(key))
   }
 
   // This is the one refusal that can be skipped, so it's only for a bare address with no company.
   claim if fails :unmatched(_) {
-    is_bare(name_key(email)) and (old self).owner(name_key(email)) is none
+    is_bare(spelling_of(email)) and (old self).owner(address_of(email)) is none
   }
 
   claim if fails { identical(self, old self) }
 
   // The contact has the company and the role that were given.
   claim if succeeds {
-    @contacts.get(name_key(email)) is some(added)
+    @contacts.get(address_of(email)) is some(added)
       and added.role == (if name_key(role).is_empty() { none } else { name_key(role) })
       and owner == added.company_key
   }
@@ -277,16 +278,22 @@ pub fn Book.add_contact(edit self, email: Str, company: Str, role: Str = "") fai
   // Nobody is moved to another company or role, and nobody else is added.
   claim every key: Text {
     before = (old @contacts).get(key)
-    @contacts.get(key) == before or (key == name_key(email) and before is none)
+    @contacts.get(key) == before or (key == address_of(email) and before is none)
   }
 
   // No activity is lost, doubled or given to another person.
   claim every address: Text { @deeds_of(address) == (old self).deeds_of(address) }
   claim @has_companies_of(old self)
-  claim identical(self, Book { ..old self, contacts: @contacts, companies: @companies })
+  claim identical(self, Book {
+    ..old self,
+    contacts: @contacts,
+    companies: @companies,
+    contact_spellings: @contact_spellings,
+  })
 
   (address, contact) = @check_contact(ContactBatch {}, email, company, role)
   @keep_contact(address, contact)
+  @contact_spellings.add(address, spelling_of(email))
 }
 
 // Returns the contact and their address.
@@ -317,8 +324,7 @@ fn Book.check_contact(
 
 // Says that a contact's company is listed, and that they're new or as the book has them.
 spec fn Book.admits(self, address: Text, contact: Contact) -> Bool {
-  is_bare(address)
-    and @companies.has(contact.company_key)
+  @companies.has(contact.company_key)
     and (@contacts.get(address) is not some(known) or known == contact)
 }
 
@@ -362,10 +368,10 @@ pub fn Book.record(
   id: Str = "",
 ) -> ignorable Recorded fails Refusal {
   spec action_at = (old @playbook).find_action(action_name)
-  spec owner = if is_bare(name_key(email)) { (old self).owner(name_key(email)) } else { none }
+  spec owner = if is_bare(spelling_of(email)) { (old self).owner(address_of(email)) } else { none }
   spec earlier = (old @activities_by_id).get(unicode.trim(id))
   spec is_conflict = earlier is some(first)
-    and (first.address != name_key(email)
+    and (first.address != address_of(email)
       or first.deed.day != date.day_number()
       or action_at != first.deed.action)
 
@@ -387,14 +393,14 @@ pub fn Book.record(
   // Otherwise its own address gains that one deed.
   claim if succeeds and result == :added and action_at is some(action) {
     @repeat_count == old @repeat_count
-      and @deeds_of(name_key(email))
-        == (old self).deeds_of(name_key(email)) + [Deed { day: date.day_number(), action }]
+      and @deeds_of(address_of(email))
+        == (old self).deeds_of(address_of(email)) + [Deed { day: date.day_number(), action }]
   }
 
   // An accepted id stands for this activity from now on, and no other id changes.
   claim if succeeds and not unicode.trim(id).is_empty() and action_at is some(action) {
     @activities_by_id.get(unicode.trim(id))
-      == Activity { address: name_key(email), deed: Deed { day: date.day_number(), action } }
+      == Activity { address: address_of(email), deed: Deed { day: date.day_number(), action } }
   }
 
   claim every other: Text {
@@ -403,7 +409,7 @@ pub fn Book.record(
 
   // Nothing else changes.
   claim every other: Text {
-    other == name_key(email) or @deeds_of(other) == (old self).deeds_of(other)
+    other == address_of(email) or @deeds_of(other) == (old self).deeds_of(other)
   }
 
   claim every other: Text {
@@ -416,6 +422,7 @@ pub fn Book.record(
     companies: @companies,
     activities_by_id: @activities_by_id,
     repeat_count: @repeat_count,
+    other_spellings: @other_spellings,
   })
 
   id_key = unicode.trim(id)
@@ -425,6 +432,10 @@ pub fn Book.record(
   }
 
   @keep_deeds(activity.address, [activity.deed])
+  if not @contacts.has(activity.address) {
+    @other_spellings.add(activity.address, spelling_of(email))
+  }
+
   if not id_key.is_empty() { @activities_by_id[id_key] = activity }
   :added
 }
@@ -441,7 +452,7 @@ fn Book.check_activity(
   spec action_at = @playbook.find_action(action_name)
   spec earlier = batch.activities_by_id.get(id_key) else @activities_by_id.get(id_key)
   spec is_same = earlier is some(first)
-    and first.address == name_key(email)
+    and first.address == address_of(email)
     and first.deed.day == date.day_number()
     and action_at == first.deed.action
 
@@ -451,27 +462,25 @@ fn Book.check_activity(
     == (action_at is not none and earlier is not none and not is_same)
   claim (fails :unmatched(_))
     == (action_at is not none
-      and earlier is none
-      and (not is_bare(name_key(email)) or @owner(name_key(email)) is none))
+      and (earlier is none or is_same)
+      and (not is_bare(spelling_of(email)) or @owner(address_of(email)) is none))
   claim if succeeds { (result is none) == is_same }
 
   action =
     @action_positions.get(name_key(action_name)) else fail Refusal.unknown_action(action_name)
-  activity = Activity { address: name_key(email), deed: Deed { day: date.day_number(), action } }
-  if (batch.activities_by_id.get(id_key) else @activities_by_id.get(id_key)) is some(known) {
-    if known != activity { fail Refusal.conflicting_id(id_key) }
-    return none
-  }
-
-  if not is_bare(activity.address) or @find_owner(activity.address) is none {
+  spelling = spelling_of(email)
+  activity = Activity { address: name_key(spelling), deed: Deed { day: date.day_number(), action } }
+  known = batch.activities_by_id.get(id_key) else @activities_by_id.get(id_key)
+  if known is some(first) and first != activity { fail Refusal.conflicting_id(id_key) }
+  if not is_bare(spelling) or @find_owner(activity.address) is none {
     fail Refusal.unmatched(email)
   }
 
-  activity
+  if known is none { activity } else { none }
 }
 
 fn Book.keep_deeds(edit self, address: Text, deeds: [Deed]) {
-  proved require is_bare(address) and @owner(address) is not none
+  proved require @owner(address) is not none
 
   claim every key: Text {
     @deeds_of(key) == (old self).deeds_of(key) + if key == address { deeds } else { [] }

@@ -17,8 +17,8 @@ pub fn Book.record_outreach(edit self, date: Date, email: Str, outcome: Str, unt
 
   // A row is refused only for its outcome, its `until` or its address. Unmatched is the one refusal
   // that can be skipped, so it's never given for a row that has another mistake.
-  spec is_well_formed = is_known and has_right_until and is_bare(name_key(email))
-  claim succeeds == (is_well_formed and (old self).owner(name_key(email)) is not none)
+  spec is_well_formed = is_known and has_right_until and is_bare(spelling_of(email))
+  claim succeeds == (is_well_formed and (old self).owner(address_of(email)) is not none)
   claim if fails :unmatched(_) { is_well_formed }
   claim if fails { identical(self, old self) }
 
@@ -26,7 +26,7 @@ pub fn Book.record_outreach(edit self, date: Date, email: Str, outcome: Str, unt
   claim if succeeds {
     @outreach.last() is some(added)
       and @outreach == old @outreach + [added]
-      and added.address == name_key(email)
+      and added.address == address_of(email)
       and added.day == date.day_number()
       and match added.outcome {
         :rest(days) => @rest_days.get(key) == days
@@ -38,9 +38,11 @@ pub fn Book.record_outreach(edit self, date: Date, email: Str, outcome: Str, unt
       and (added.outcome is :customer) == (key == "customer")
   }
 
-  claim identical(self, Book { ..old self, outreach: @outreach })
+  claim identical(self, Book { ..old self, outreach: @outreach, other_spellings: @other_spellings })
 
-  @outreach.push(@check_outreach(date, email, outcome, until))
+  row = @check_outreach(date, email, outcome, until)
+  if not @contacts.has(row.address) { @other_spellings.add(row.address, spelling_of(email)) }
+  @outreach.push(row)
 }
 
 fn Book.check_outreach(self, date: Date, email: Str, outcome: Str, until: Date?) -> Row
@@ -74,7 +76,7 @@ pub fn Book.count_outreach_after(self, today: Date) -> Int {
 }
 
 // A company that's up for a call, and whom to ring there. `until` is the day that a call back fell
-// due. The address and the role are in lower case.
+// due. The address is as it was written, but in lower case. The role is its `name_key`.
 pub data Call is Json { lead: Lead, email: Text, role: Text?, why: Why, until: Date? }
 
 // Returns the call list. Call backs come first, from the earliest, and otherwise the order is
@@ -84,7 +86,7 @@ pub fn Book.calls(self, today: Date) -> List<Call> fails BeyondCalendar {
   claim if succeeds {
     every call in result {
       every row in @outreach {
-        (row.outcome is not :opt_out or row.address != call.email)
+        (row.outcome is not :opt_out or row.address != name_key(call.email))
           and (row.outcome is not :customer
             or row.day > today.day_number()
             or @owner(row.address) != name_key(call.lead.company))
@@ -98,7 +100,7 @@ pub fn Book.calls(self, today: Date) -> List<Call> fails BeyondCalendar {
   }
 
   claim if succeeds {
-    every call in result { @owner(call.email) == name_key(call.lead.company) }
+    every call in result { @owner(name_key(call.email)) == name_key(call.lead.company) }
   }
 
   // The list has just those of `rank`'s leads that the rule gives a reason for.
@@ -138,8 +140,8 @@ fn Book.call_of(self, lead: Lead, directory: Directory, today: Date) -> Call? {
   claim if result is some(call) {
     call.lead == lead
       and is_bare(call.email)
-      and @owner(call.email) == name_key(lead.company)
-      and not outreach.has_opted_out(call.email, @outreach)
+      and @owner(name_key(call.email)) == name_key(lead.company)
+      and not outreach.has_opted_out(name_key(call.email), @outreach)
   }
 
   key = name_key(lead.company)
@@ -153,11 +155,20 @@ fn Book.call_of(self, lead: Lead, directory: Directory, today: Date) -> Call? {
   )
   Call {
     lead,
-    email: pick.address,
+    email: @spelling_at(pick.address),
     role: @contacts.get(pick.address)?.role,
     why: pick.why,
     until: pick.until.map(day => Date.from_day_number(day)),
   }
+}
+
+// A contact's own rows come before their activity and outreach.
+fn Book.spelling_at(self, address: Str) -> Text {
+  claim is_bare(result) and name_key(result) == address
+
+  @contact_spellings.by_address.get(address)
+    else @other_spellings.by_address.get(address)
+    else panic("each address is kept with a spelling")
 }
 
 // `back_on` is the first day that the company would be up for a call with no new activity or
