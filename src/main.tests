@@ -775,3 +775,15 @@ test "someone who isn't a contact is named as their rows have it" with scenarios
     }
   })
 }
+
+test "a playbook with a blank action name is refused" with scenarios {
+  with_warm_fir(() => {
+    write_activity([bo_demo, "2027-01-06,bo@fir.example,"])
+    for name in [`""`, `" "`] {
+      write_file("demo/playbook.json", playbook_json.replace(`"webinar"`, name))
+      for command in ["rank", "calls"] {
+        expect refusal_of(command) == "playbook.json: an action needs a name"
+      }
+    }
+  })
+}
