@@ -26,7 +26,10 @@ pub data FastTrack { band: Text, days: FastTrackDays }
 pub data Action { name: Text, reward: Reward, wakes: Bool = false, fast_track: FastTrack? = none }
 
 // Actions are matched whatever their case, so "demo" beside "Demo" would give one action two caps.
-pub type Actions = List<Action> where has_distinct_names(it), "two actions have the same name"
+// One with a blank name would match every row whose action was left empty.
+pub type Actions = List<Action>
+  where has_distinct_names(it), "two actions have the same name",
+    every action in it { not unicode.name_key(action.name).is_empty() }, "an action needs a name"
 
 fn has_distinct_names(actions: [Action]) -> Bool {
   claim result == actions.all_distinct(action => unicode.name_key(action.name))

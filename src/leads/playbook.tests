@@ -55,6 +55,12 @@ test "a playbook that's built in code can't have one action twice" {
   expect Actions.of(copy actions[..2]) is not none
 }
 
+test "a playbook that's built in code can't have an action with a blank name" {
+  var actions: List<Action> = Playbook.from_json(demo).actions
+  actions[each(0..5)].name = each("", " ", "\t\n", "\u{a0}")
+  expect Actions.of(actions) is none
+}
+
 test "a playbook may have outreach, either part of it, or none" {
   rest_days: Str = `"rest_days": {"no answer": 2, "spoke": 14, "said no": 90}`
   wake_on: Str = `"wake_on": ["demo request"]`
