@@ -46,8 +46,8 @@ None.
   listed twice and an unknown action are always refused, even with `--skip-unmatched`. Rows are
   taken in order, so one that was skipped isn't compared with later ones. To ignore an action, give
   it 0 points.
-- A playbook can't have two actions whose names match. `from_json` refuses one. In code it panics, as
-  bad bands or fades do, and `Actions.of` returns none instead.
+- A playbook can't have an action with a blank name, or two whose names match. `from_json` refuses
+  one. In code it panics, as bad bands or fades do, and `Actions.of` returns none instead.
 - A blank role, and an action with 0 points, earn no bonus for roles.
 - The most recently active role is the one that earns no bonus.
 - A fast track's points are interest like any other. So the fit's ceiling takes away what's above

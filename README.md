@@ -123,7 +123,7 @@ warning.
   the first step that fits. After the last step, it's worth nothing.
 - `actions` each have `points` and a `fade`. With `max_count`, only that many of a company's newest
   count. An action's faded points are added up, and then rounded down. Any action may also have a
-  `fast_track`, as shown below.
+  `fast_track`, as shown below. No name may be blank, and no two may match.
 - `extra_roles`, which is optional, is earned in the same way by each job role after the first, and
   fades from that role's latest activity.
 - `outreach` is optional, and so is each of its parts. `rest_days` gives each of the team's outcomes
@@ -245,7 +245,7 @@ Of the files and the command:
 
 ## What's checked at run time
 - A playbook's bands, fade tables, outcomes and ranges, that each fast track's band is listed, and
-  that no two of its actions have names that match. `from_json` refuses a bad one, and code that
+  that no action's name is blank or matches another's. `from_json` refuses a bad one, and code that
   builds one panics.
 - Indexes and sums. That nothing panics is only tested.
 

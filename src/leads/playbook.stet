@@ -102,6 +102,7 @@ internal spec fn Playbook.has_rest_days(self, rest_days: Map<Text, RestDays>) ->
 
 pub type BadPlaybook =
   | unknown_fade(Text)
+  | blank_action
   | repeated_action(Text)
   | unknown_wake_action(Text)
   | bad_outcome(Text)
@@ -112,6 +113,7 @@ BadPlaybook is Shown {
   fn text(self) -> Text {
     match self {
       :unknown_fade(name) => "there's no table \"{name}\" in fades"
+      :blank_action => "an action needs a name"
       :repeated_action(name) => "the action \"{name}\" is listed twice"
       :unknown_wake_action(name) => "wake_on has \"{name}\", which isn't in actions"
       :bad_outcome(name) if unicode.name_key(name).is_empty() => "an outcome needs a name"
@@ -148,6 +150,7 @@ pub fn Playbook.from_json(source: [u8]) -> Playbook fails json.Error | BadPlaybo
   var actions = List<Action>(), keys = Set<Text>()
   for name, entry in file.actions {
     key = unicode.name_key(name)
+    if key.is_empty() { fail BadPlaybook.blank_action }
     if not keys.add(key) { fail BadPlaybook.repeated_action(name) }
     reward = file.reward(entry)
     actions.push(Action { name, reward, wakes: waking_keys.has(key), fast_track: entry.fast_track })
