@@ -184,8 +184,8 @@ These hold for every playbook and all activity and outreach, whenever the librar
 They share two gaps:
 - **A person here is one address.** Addresses and names match whatever their case and outer spaces,
   as Stet's `unicode.name_key` decides. Any other spelling is someone else. So an opt-out for
-  `ann@acme.example` doesn't cover a contact written as `Ann <ann@acme.example>`, or one with two
-  addresses in its cell.
+  `ann@acme.example` doesn't cover `ann+news@acme.example`. Which addresses count as bare is only
+  tested.
 - **The proofs start from a playbook that's already been read.** That playbook.json's caps, fast
   tracks and other settings are read correctly is only tested. So are which criteria a company
   meets, the exact points that it earns, and which actions wake it.
@@ -216,19 +216,23 @@ Of a Book:
 - A company's activity is that of the addresses that belong to it now, each with the role that it
   has now. An address belongs to its contact's company, or else to its domain's.
 - An activity is refused only if its action is unknown, its id is another activity's, or its address
-  belongs to no company.
-- A contact is never refused as unmatched if their address belongs to a company.
+  isn't bare or belongs to no company.
+- A contact or an outreach row is refused as unmatched only if its address is bare, and belongs to
+  no company.
 - A company keeps the name and domains that it was given, and a contact keeps their company and
-  role. Adding one never takes a domain or a contact from another company. Addresses and roles are
-  kept in the form that's used to match them: in lower case, and with ß as ss.
-- An outreach row is refused just if its outcome is unknown, its `until` is wrong or its address
-  belongs to no company. Otherwise it's kept, with its date, address, outcome and `until`.
+  role. Adding one never takes a domain or a contact from another company. Roles are kept in the form
+  that's used to match them: in lower case, and with ß as ss.
+- An outreach row is refused just if its outcome is unknown, its `until` is wrong, or its address
+  isn't bare or belongs to no company. Otherwise it's kept, with its date, address, outcome and
+  `until`.
 - A company, a contact, an activity or an outreach row that's refused leaves the Book as it was.
 - `count_after` is the number of activities that are dated after the day.
 
 Of the lists that `calls` and `held` return:
 - An address whose opt-out was accepted is never named, whatever the opt-out's date. A company with
   a `customer` row up to the day is never on the call list.
+- Whoever is named is a single bare address. That it's spelled as you gave it, and which of several
+  spellings is chosen, are only tested.
 - A company is on the call list just if one of the reasons in "Whom to call today" applies, and has
   the first that does. The person who's named belongs to it. Choosing the right person, even for a
   call back, and the order of the lists are only tested.
@@ -237,9 +241,12 @@ Of the lists that `calls` and `held` return:
   day and no sooner, or never if it has none.
 
 Of the files and the command:
-- Each row that's read from CSV is handed to the Book. One that's refused either stops the reading
+- A sheet of any of the four kinds that's refused, for any reason, leaves the Book as it was, with
+  the same ids in use and the same count of repeats.
+- Each row that's read from CSV is offered to the Book. One that's refused either refuses its sheet
   or is returned as skipped, and none is skipped unless you asked for that. Finding the rows and
-  their cells, skipping only unmatched people, and printing those rows are only tested.
+  their cells, refusing stray quotes, skipping only unmatched people, and printing those rows are
+  only tested. So is that an accepted sheet does just what its rows would do one by one.
 - The numbers in `rank`'s short list of reasons add up to the same total as the contributions.
   Laying them out as text is only tested.
 
@@ -247,7 +254,7 @@ Of the files and the command:
 - A playbook's bands, fade tables, outcomes and ranges, that each fast track's band is listed, and
   that no action's name is blank or matches another's. `from_json` refuses a bad one, and code that
   builds one panics.
-- Indexes and sums. That nothing panics is only tested.
+- Indexes, sums, and that whoever is named has a spelling. That nothing panics is only tested.
 
 ## What's only tested
 Generated cases are compared with four separate models:
@@ -271,7 +278,7 @@ Other tests cover:
   that exports with ids may overlap.
 - That a forecast is refused only if it would be after the year 9999.
 - That a new project can add the library, and run the example above.
-- Size: a script ranks 50,000 companies with a million activities, which takes about 2.5 seconds and
-  200 MB, or 3.5 seconds and 320 MB with ids and half a million repeats. With 200,000 outreach rows,
-  `calls` takes about 3.5 seconds and 260 MB. Another script checks that long lists in the playbook,
-  such as 500 actions or 5,000 words, take `rank` at most a few times as long as short ones.
+- Size: a script ranks 50,000 companies with a million activities, which takes about 3 seconds and
+  240 MB, or 400 MB with ids and half a million repeats. With 200,000 outreach rows, `calls` takes
+  about 3 seconds and 300 MB. Another script checks that long lists in the playbook, such as 500
+  actions or 5,000 words, take `rank` at most a few times as long as short ones.
