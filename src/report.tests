@@ -1,9 +1,7 @@
 // Reads the printed numbers back, as someone who checks them by hand would.
 import time { Date }
-import ./leads/leads { Book, FastTrack, Playbook }
-
-const playbook_json: [u8] = embed "../demo/playbook.json"
-const today = Date { year: 2027, month: 1, day: 6 }
+import ./leads/leads { Book, FastTrack }
+import ./leads/samples { careers_page, demo_playbook, today }
 
 type Age = Int where 0 <= it <= 40
 type Few = Int where 0 <= it <= 4
@@ -12,9 +10,9 @@ data Deed { age: Age, person: Few, action: Few }
 // Each of five people has a role of their own. The base sets the fit, and so the ceiling. The
 // last action, which is worth no points, has a fast track.
 fn lead_of(deeds: [Deed], base: u8) -> Lead {
-  var playbook = Playbook.from_json(playbook_json)
+  var playbook = demo_playbook()
   playbook.profile = leads.Profile { base, criteria: [] }
-  playbook.actions[4].fast_track = FastTrack { band: "hot", days: 7 }
+  playbook.actions[careers_page].fast_track = FastTrack { band: "hot", days: 7 }
   var book = Book.new(playbook)
   book.add_company("Acme", [])
   for person in 0..5 {

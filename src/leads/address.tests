@@ -1,16 +1,8 @@
 // Tries addresses that are put together from pieces, wherever a Book takes one.
 import time { Date }
 import ./book { Book, Refusal }
-import ./samples { demo_playbook }
+import ./samples { fir_book, today }
 import ./sheets
-
-const today = Date { year: 2027, month: 1, day: 6 }
-
-fn fir_book() -> Book {
-  var book = Book.new(demo_playbook())
-  book.add_company("Fir", [("industry", ""), ("employees", ""), ("country", "")], ["fir.example"])
-  book
-}
 
 // Where a piece may be in an address that's accepted.
 type Place = anywhere | not_last | outside | nowhere
@@ -51,7 +43,7 @@ table Piece       | text: Str   | place: Place {
 
 fn text_of(pieces: [Piece]) -> Text { pieces.map(piece => piece.text).join("") }
 
-// The ticket's rule, for these pieces on each side of an @.
+// README.md's rule for a single bare address, for these pieces on each side of an @.
 fn should_accept(before: [Piece], after: [Piece]) -> Bool {
   first = before.find_where(piece => piece.place != :outside) else return false
   last = after.find_last_where(piece => piece.place != :outside) else return false
@@ -65,7 +57,7 @@ fn expect_right_answers(before: [Piece], after: [Piece]) {
   email = "{text_of(before)}@{text_of(after)}"
   var book = fir_book()
   if should_accept(before, after) {
-    book.add_contact(email, "Fir")
+    book.add_contact(email, "Fir Systems")
     book.record(today, email, "webinar")
     expect book.calls(today).map(call => call.email) == [unicode.lower(unicode.trim(email))]
     book.record_outreach(today, email, "opt out")
@@ -73,7 +65,7 @@ fn expect_right_answers(before: [Piece], after: [Piece]) {
     return
   }
 
-  for company in ["Fir", ""] {
+  for company in ["Fir Systems", ""] {
     expect book.add_contact(email, company) fails Refusal(refusal) and refusal is not :unmatched(_)
   }
 
@@ -158,7 +150,8 @@ fn give_in_sheets(edit book: Book, mentions: [Mention]) {
   _ = sheets.add_contacts(edit book, contacts)
 }
 
-// The ticket's rule.
+// README.md's rule: the first spelling in a person's contact rows, or if they have none, in their
+// accepted activity and outreach, leaving out repeats.
 fn expected_way(mentions: [Mention]) -> Way? {
   var contacts = List<Way>(), others = List<Way>()
   for at, Mention { way, source } in mentions {

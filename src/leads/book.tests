@@ -1,7 +1,5 @@
 import ./fade
-import ./samples { demo_playbook, demo_request }
-
-const today = Date { year: 2027, month: 1, day: 6 }
+import ./samples { demo_playbook, demo_request, today }
 
 // A software company's fit is 100, and any other's is 60.
 fn attributes(industry: Str) -> List<(Text, Text)> {

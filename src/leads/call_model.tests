@@ -1,6 +1,6 @@
-// Tries both lists on generated contacts, activity and outreach, against a slow model of the
-// ticket's words, and against rules 7 and 10 to 12. The model takes only the leads from the
-// library.
+// Tries both lists on generated contacts, activity and outreach, against a slow model of "Whom to
+// call today" in README.md, and against rules 7, 10 to 12 and 14 in NOTES.md. The model takes only
+// the leads from the library.
 import random
 import time { Date }
 import ./bands { Band }

@@ -1,12 +1,10 @@
 import time { Date }
 import ./book { Book }
 import ./outreach { Rest }
-import ./samples { demo_book, demo_playbook }
+import ./samples { demo_book, demo_playbook, today }
 import ./sheets
 
 fn january(day: time.Day) -> Date { Date { year: 2027, month: 1, day } }
-
-const today = january(6)
 
 test "an outcome matches whatever its case and outer spaces" {
   var book = demo_book()

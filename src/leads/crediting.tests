@@ -1,11 +1,12 @@
-// Tries rules 6 to 9 on generated companies, contacts and activity, added in any order and typed in
-// any case, against a model that keeps plain lists and compares no text.
+// Tries rules 6 to 9 in NOTES.md on generated companies, contacts and activity, added in any order
+// and typed in any case, against a model that keeps plain lists and compares no text.
 import time { Date }
 import ./bands { Band }
 import ./book { Book, Refusal }
 import ./fade { Step }
 import ./playbook { Action, Playbook, Reward }
 import ./profile { Criterion, Profile }
+import ./samples { today }
 
 // Birch's fit is low enough to be reached.
 table Firm | fit: Int {
@@ -42,8 +43,6 @@ data Address { user: User, domain: Domain }
 data Deed { address: Address, kind: Kind, is_tomorrow: Bool, id: Id? }
 
 type Call = company(Firm, Domain?) | contact(Address, Firm?, Role?) | activity(Deed)
-
-const today = Date { year: 2027, month: 1, day: 6 }
 
 fn Spelling.padded(self, text: Str) -> Text {
   if self == :shouted { " {text} " } else { text }

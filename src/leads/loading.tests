@@ -1,11 +1,8 @@
 // Loads generated sheets of all four kinds into one Book. Each has to do just what its rows would
 // do one by one, or if it's refused, nothing.
-import time { Date }
 import ./book { Book, Refusal }
-import ./samples { demo_playbook }
+import ./samples { SheetKind, demo_playbook, today }
 import ./sheets { BadRow, Unmatched }
-
-const today = Date { year: 2027, month: 1, day: 6 }
 
 table Firm | text: Str {
   blank    | ""
@@ -71,25 +68,24 @@ fn Row.add_to(self, edit book: Book) {
   }
 }
 
-// Loads rows that are all of the same kind as `kind`, and then the `ending`.
-fn load(
-  edit book: Book,
-  kind: Row,
-  rows: [Row],
-  ending: Str,
-  unmatched: Unmatched,
-) -> List<BadRow> {
-  body = rows.map(row => "{row.line()}\n").join("") + ending
-  match kind {
-    :company(_, _, _) => {
-      sheets.add_companies(edit book, "company,domains,industry,employees,country\n{body}")
-      []
-    }
-    :contact(_, _, _) => sheets.add_contacts(edit book, "email,company,role\n{body}", unmatched)
-    :activity(_, _, _) =>
-      sheets.add_activity(edit book, "date,email,action,activity_id\n{body}", unmatched)
-    :outreach(_, _) => sheets.add_outreach(edit book, "date,email,outcome\n{body}", unmatched)
+fn Row.kind(self) -> SheetKind {
+  match self {
+    :company(_, _, _) => :companies
+    :contact(_, _, _) => :contacts
+    :activity(_, _, _) => :activity
+    :outreach(_, _) => :outreach
   }
+}
+
+table header(kind: SheetKind) -> Str {
+  :companies => "company,domains,industry,employees,country"
+  :contacts  => "email,company,role"
+  :activity  => "date,email,action,activity_id"
+  :outreach  => "date,email,outcome"
+}
+
+fn sheet_of(kind: SheetKind, rows: [Row]) -> Text {
+  "{header(kind)}\n" + rows.map(row => "{row.line()}\n").join("")
 }
 
 // Mistakes that are found while a sheet is read, and not by the Book.
@@ -97,17 +93,18 @@ const bad_endings: [Str] = ["too short", "\"unclosed", "\",\n\"", "soon,,,"]
 
 // Makes a sheet of the rows of one kind, a row at a time. One that's refused is tried as the
 // sheet's last, and then left out.
-fn check_sheet(edit book: Book, kind: Row, rows: [Row], unmatched: Unmatched) {
+fn check_sheet(edit book: Book, kind: SheetKind, rows: [Row], unmatched: Unmatched) {
   var expected = copy book, kept = List<Row>(), skipped = List<BadRow>()
   before = copy book
-  for row in rows.filter(row => row.name == kind.name) {
+  for row in rows.filter(row => row.kind() == kind) {
     kept.push(row)
     row.add_to(edit expected) catch e {
       bad = BadRow { line: kept.size + 1, message: "{e}" }
       if unmatched == :skip and e is Refusal(:unmatched(_)) {
         skipped.push(bad)
       } else {
-        expect load(edit book, kind, kept, "", unmatched) fails BadRow(given) and given == bad
+        expect kind.load(edit book, sheet_of(kind, kept), unmatched) fails BadRow(given)
+          and given == bad
         expect book == before
         _ = kept.pop()
       }
@@ -115,11 +112,11 @@ fn check_sheet(edit book: Book, kind: Row, rows: [Row], unmatched: Unmatched) {
   }
 
   for ending in bad_endings {
-    expect load(edit book, kind, kept, ending, unmatched) fails _
+    expect kind.load(edit book, sheet_of(kind, kept) + ending, unmatched) fails _
     expect book == before
   }
 
-  expect load(edit book, kind, kept, "", unmatched) == skipped
+  expect kind.load(edit book, sheet_of(kind, kept), unmatched) == skipped
   expect book == expected and book.calls(today) == expected.calls(today)
 }
 
@@ -129,7 +126,7 @@ test "a sheet does what its rows would, or else nothing" (
 ) {
   var book = Book.new(demo_playbook())
   Row.company(:acme, :acme, false).add_to(edit book)
-  for at, (kind, unmatched) in loads {
-    check_sheet(edit book, kind, [kind] + rows[min(at, rows.size)..], unmatched)
+  for at, (first, unmatched) in loads {
+    check_sheet(edit book, first.kind(), [first] + rows[min(at, rows.size)..], unmatched)
   }
 }

@@ -1,23 +1,22 @@
 import sim
 import tasks
-
-const demo: [u8] = embed "../../demo/playbook.json"
+import ./samples { demo_playbook, playbook_json }
 
 // Returns the message with which the demo's playbook is refused after one change to it.
 fn refusal(from: Str, to: Str) -> Text {
-  _ = Playbook.from_json(demo.replace(from, to)) catch e { return "{e}" }
+  _ = Playbook.from_json(playbook_json.replace(from, to)) catch e { return "{e}" }
   "accepted"
 }
 
 test "each reward gets the fade table that it names" {
-  playbook = Playbook.from_json(demo)
+  playbook = demo_playbook()
   expect playbook.actions.map(action => action.reward.fade.size) == [4, 4, 3, 3, 3]
   expect playbook.actions.map(action => action.reward.max_count else 0) == [1, 0, 3, 5, 0]
   expect playbook.extra_roles?.points == 10
 }
 
 test "an action is found whatever its case" {
-  playbook = Playbook.from_json(demo)
+  playbook = demo_playbook()
   expect playbook.find_action("webinar") == 1
   expect playbook.find_action(" Pricing Page") == 2
   expect playbook.find_action("pricing") is none
@@ -44,11 +43,7 @@ test "a mistake in a playbook is refused, with its place" {
 
 // With a cap of 1 on each, "demo" and "Demo" once scored 80 between them.
 test "a playbook that's built in code can't have one action twice" {
-  reward = Reward {
-    points: 40,
-    fade: Playbook.from_json(demo).actions[0].reward.fade,
-    max_count: 1,
-  }
+  reward = Reward { points: 40, fade: demo_playbook().actions[0].reward.fade, max_count: 1 }
 
   actions = ["demo", "call", each("demo", "Demo", " demo ")].map(name => Action { name, reward })
   expect Actions.of(actions) is none
@@ -56,7 +51,7 @@ test "a playbook that's built in code can't have one action twice" {
 }
 
 test "a playbook that's built in code can't have an action with a blank name" {
-  var actions: List<Action> = Playbook.from_json(demo).actions
+  var actions: List<Action> = demo_playbook().actions
   actions[each(0..5)].name = each("", " ", "\t\n", "\u{a0}")
   expect Actions.of(actions) is none
 }
@@ -64,17 +59,20 @@ test "a playbook that's built in code can't have an action with a blank name" {
 test "a playbook may have outreach, either part of it, or none" {
   rest_days: Str = `"rest_days": {"no answer": 2, "spoke": 14, "said no": 90}`
   wake_on: Str = `"wake_on": ["demo request"]`
-  whole = Playbook.from_json(demo)
+  whole = demo_playbook()
   expect whole.rests.map(rest => "{rest.outcome} {rest.days}")
     == ["no answer 2", "spoke 14", "said no 90"]
   expect whole.actions.map(action => action.wakes) == [true, false, false, false, false]
-  expect Playbook.from_json(demo.replace(`["demo request"]`, `[" Demo Request"]`)) == whole
+  expect Playbook.from_json(playbook_json.replace(`["demo request"]`, `[" Demo Request"]`)) == whole
 
   quiet = whole.actions.map(action => Action { ..action, wakes: false })
-  expect Playbook.from_json(demo.replace("{rest_days}, ", "")) == Playbook { ..whole, rests: [] }
-  expect Playbook.from_json(demo.replace(", {wake_on}", "")) == Playbook { ..whole, actions: quiet }
-  expect Playbook.from_json(demo.replace(",\n  \"outreach\": \{{rest_days}, {wake_on}}", ""))
-    == Playbook { ..whole, actions: quiet, rests: [] }
+  expect Playbook.from_json(playbook_json.replace("{rest_days}, ", ""))
+    == Playbook { ..whole, rests: [] }
+  expect Playbook.from_json(playbook_json.replace(", {wake_on}", ""))
+    == Playbook { ..whole, actions: quiet }
+  expect Playbook.from_json(
+    playbook_json.replace(",\n  \"outreach\": \{{rest_days}, {wake_on}}", "")
+  ) == Playbook { ..whole, actions: quiet, rests: [] }
 }
 
 test "a mistake in a playbook's outreach is refused" {
@@ -98,12 +96,13 @@ test "a playbook that's built in code can't have a bad outcome" {
 }
 
 test "an action may have a fast track, whose band matches whatever its case" {
-  whole = Playbook.from_json(demo)
+  whole = demo_playbook()
   expect whole.actions.all(action => action.fast_track is none)
 
   var expected = copy whole
   expected.actions[4].fast_track = FastTrack { band: " Warm ", days: 1 }
-  tracked = demo.replace(`"points": 0`, `"fast_track": {"band": " Warm ", "days": 1}, "points": 0`)
+  tracked =
+    playbook_json.replace(`"points": 0`, `"fast_track": {"band": " Warm ", "days": 1}, "points": 0`)
   expect Playbook.from_json(tracked) == expected
   expect start_of(whole.bands, " Warm ") == 30
 }
@@ -125,7 +124,7 @@ test "a mistake in a fast track is refused, and so is one on extra_roles" {
 }
 
 fn with_fast_track_to(band: Str) -> Playbook {
-  var playbook = Playbook.from_json(demo)
+  var playbook = demo_playbook()
   playbook.actions[0].fast_track = FastTrack { band, days: 7 }
   playbook
 }

@@ -1,4 +1,4 @@
-import ./samples { demo_playbook }
+import ./samples { SheetKind, companies_sheet, demo_playbook, fir_book, fir_row, today }
 
 const companies = "company,domains,industry,employees,country\nAcme,acme.example,Software,90,US\n"
 
@@ -8,9 +8,16 @@ fn acme_book() -> Book {
   book
 }
 
-fn top_score(book: Book) -> Int {
-  book.rank(time.Date { year: 2027, month: 1, day: 6 })[0].assessment.score
+fn top_score(book: Book) -> Int { book.rank(today)[0].assessment.score }
+
+// Returns the message with which a sheet is refused, even though unmatched rows may be skipped.
+fn refusal_of(kind: SheetKind, text: Str) -> Text {
+  var book = acme_book()
+  _ = kind.load(edit book, text, :skip) catch e { return "{e}" }
+  "accepted"
 }
+
+// Finding the rows and their cells
 
 test "a spreadsheet's export is read as it comes" {
   var book = Book.new(demo_playbook())
@@ -30,6 +37,21 @@ test "a spreadsheet's export is read as it comes" {
   expect top_score(book) == 15 + 15 + 10
 }
 
+test "outreach is read in any order of columns, and a row may leave off a last until" {
+  var expected = acme_book(), book = acme_book()
+  expected.record_outreach(today, "ann@acme.example", "spoke")
+  expected.record_outreach(today, "al@acme.example", "call back", time.Date { ..today, day: 9 })
+  text = each(
+    "date,email,outcome,until\n2027-01-06,ann@acme.example,spoke\n"
+      + "2027-01-06,al@acme.example,call back,2027-01-09\n",
+    "\u{feff}Until,Notes, Outcome,Email,Date\r\n ,hi,Spoke,ann@acme.example,2027-01-06\r\n,,,,\r\n"
+      + " 2027-01-09 ,,call back,al@acme.example, 2027-01-06\r\n",
+  )
+
+  expect add_outreach(edit book, text).is_empty()
+  expect book == expected
+}
+
 test "a row that was cleared is passed over" {
   var book = acme_book()
   add_companies(edit book, "company,industry\n,\n")
@@ -38,6 +60,15 @@ test "a row that was cleared is passed over" {
     .is_empty()
   expect top_score(book) == 15
 }
+
+test "a row with only some of its cells isn't taken for a cleared one" {
+  expect refusal_of(:activity, "date,email,action\n,a@acme.example,webinar")
+    == `line 2: "" isn't a date like 2027-01-31`
+  expect refusal_of(:activity, "date,email,action\n2027-01-06,,")
+    == `line 2: the playbook has no action ""`
+}
+
+// Skipped and repeated rows
 
 test "unmatched rows are skipped only on request, and are returned" {
   activity = "date,email,action\n2027-01-06,x@y,webinar\n2027-01-06,ann@acme.example,webinar\n"
@@ -49,13 +80,13 @@ test "unmatched rows are skipped only on request, and are returned" {
   expect top_score(book) == 15
 }
 
-test "a contact with a second role is refused, even if that row has no company" {
+test "unmatched outreach is skipped only on request, and is returned" {
+  text = "date,email,outcome\n2027-01-06,x@y,opt out\n"
   var book = acme_book()
-  contacts = "email,company,role\npat@mail.example,Acme,Owner\npat@mail.example,,Finance\n"
-  expect add_contacts(edit book, contacts, :skip) fails BadRow {
-    line: 3,
-    message: `"pat@mail.example" is listed already, with another company or role`,
-  }
+  expect add_outreach(edit book, text) fails BadRow { line: 2, .. }
+  expect add_outreach(edit book, text, :skip)
+    == [BadRow { line: 2, message: `"x@y" belongs to no company` }]
+  expect book == acme_book()
 }
 
 table Row  | text: Str {
@@ -74,7 +105,7 @@ test "each row of activity is credited, or reported with its line" (rows: List<R
   }
 
   expect add_activity(edit book, text, :skip).map(row => row.line) == strangers
-  expect book.lead("Acme", time.Date { year: 2027, month: 1, day: 6 }).assessment.interest
+  expect book.lead("Acme", today).assessment.interest
     == 15 * rows.count(row => row is :credited | :noted)
 }
 
@@ -104,34 +135,33 @@ test "however exports overlap, each activity counts once" (happenings: List<Happ
   var expected = acme_book(), book = acme_book()
   expect add_activity(edit expected, once).is_empty() and add_activity(edit book, pasted).is_empty()
   for day in [6, 7] {
-    date = time.Date { year: 2027, month: 1, day }
+    date = time.Date { ..today, day }
     expect book.rank(date) == expected.rank(date)
     expect book.count_after(date) == expected.count_after(date)
   }
 }
 
-test "a row with only some of its cells isn't taken for a cleared one" {
-  expect refusal_of("date,email,action\n,a@acme.example,webinar")
-    == `line 2: "" isn't a date like 2027-01-31`
-  expect refusal_of("date,email,action\n2027-01-06,,") == `line 2: the playbook has no action ""`
-}
+// Mistakes
 
-// Returns the message with which some rows of activity are refused.
-fn refusal_of(activity: Str) -> Text {
+test "a contact with a second role is refused, even if that row has no company" {
   var book = acme_book()
-  _ = add_activity(edit book, activity, :skip) catch e { return "{e}" }
-  "accepted"
+  contacts = "email,company,role\npat@mail.example,Acme,Owner\npat@mail.example,,Finance\n"
+  expect add_contacts(edit book, contacts, :skip) fails BadRow {
+    line: 3,
+    message: `"pat@mail.example" is listed already, with another company or role`,
+  }
 }
 
 test "any other mistake is refused, with its line" {
-  expect refusal_of("date,email\n") == `line 1: there's no column "action"`
-  expect refusal_of("date,email,action,Email\n") == "two columns have the same name, on line 1"
-  expect refusal_of("") == `line 1: there's no column "date"`
-  expect refusal_of("date,email,action\n\n2027-02-30,x@y,webinar")
+  expect refusal_of(:activity, "date,email\n") == `line 1: there's no column "action"`
+  expect refusal_of(:activity, "date,email,action,Email\n")
+    == "two columns have the same name, on line 1"
+  expect refusal_of(:activity, "") == `line 1: there's no column "date"`
+  expect refusal_of(:activity, "date,email,action\n\n2027-02-30,x@y,webinar")
     == `line 3: "2027-02-30" isn't a date like 2027-01-31`
-  expect refusal_of("date,email,action\n2027-01-06,x@y,call")
+  expect refusal_of(:activity, "date,email,action\n2027-01-06,x@y,call")
     == `line 2: the playbook has no action "call"`
-  expect refusal_of("date,email,action\n2027-01-06,x@y")
+  expect refusal_of(:activity, "date,email,action\n2027-01-06,x@y")
     == "a row has a different number of cells than the header, on line 2"
 
   var book = acme_book()
@@ -146,45 +176,14 @@ test "any other mistake is refused, with its line" {
   }
 }
 
-// Changes one byte of the companies, or cuts them off there.
-test "damaged input is read or refused, and never panics" (position: u8, new_byte: u8?) {
-  var damaged = copy companies.bytes, book = Book.new(demo_playbook())
-  at = Int(position) % damaged.size
-  if new_byte is some(byte) { damaged[at] = byte } else { damaged.truncate(at) }
-  add_companies(edit book, damaged.utf8_lossy()) catch _ {}
-}
-
-test "outreach is read in any order of columns, and a row may leave off a last until" {
-  date = time.Date { year: 2027, month: 1, day: 6 }
-  var expected = acme_book(), book = acme_book()
-  expected.record_outreach(date, "ann@acme.example", "spoke")
-  expected.record_outreach(date, "al@acme.example", "call back", time.Date { ..date, day: 9 })
-  text = each(
-    "date,email,outcome,until\n2027-01-06,ann@acme.example,spoke\n"
-      + "2027-01-06,al@acme.example,call back,2027-01-09\n",
-    "\u{feff}Until,Notes, Outcome,Email,Date\r\n ,hi,Spoke,ann@acme.example,2027-01-06\r\n,,,,\r\n"
-      + " 2027-01-09 ,,call back,al@acme.example, 2027-01-06\r\n",
-  )
-
-  expect add_outreach(edit book, text).is_empty()
-  expect book == expected
-}
-
-// Returns the message with which some rows of outreach are refused.
-fn outreach_refusal(text: Str) -> Text {
-  var book = acme_book()
-  _ = add_outreach(edit book, text, :skip) catch e { return "{e}" }
-  "accepted"
-}
-
 test "a mistake in outreach is refused, with its line" {
-  expect outreach_refusal("date,email,outcome\n2027-01-06,x@y,spoke") == "accepted"
-  expect outreach_refusal("date,email,until\n") == `line 1: there's no column "outcome"`
-  expect outreach_refusal("date,email,outcome\n\n2027-01-06,x@y,call back")
+  expect refusal_of(:outreach, "date,email,outcome\n2027-01-06,x@y,spoke") == "accepted"
+  expect refusal_of(:outreach, "date,email,until\n") == `line 1: there's no column "outcome"`
+  expect refusal_of(:outreach, "date,email,outcome\n\n2027-01-06,x@y,call back")
     == `line 3: a call back needs an "until" that's after its date`
-  expect outreach_refusal("date,email,outcome,until\n2027-01-06,x@y,call back,Monday")
+  expect refusal_of(:outreach, "date,email,outcome,until\n2027-01-06,x@y,call back,Monday")
     == `line 2: "Monday" isn't a date like 2027-01-31`
-  expect outreach_refusal("date,email,outcome,until\n,x@y,opt out,")
+  expect refusal_of(:outreach, "date,email,outcome,until\n,x@y,opt out,")
     == `line 2: "" isn't a date like 2027-01-31`
 
   for text in [
@@ -192,115 +191,17 @@ test "a mistake in outreach is refused, with its line" {
     "date,email,outcome,until\n2027-01-06,x@y",
     "date,email,outcome,until,notes\n2027-01-06,x@y,spoke,",
   ] {
-    expect outreach_refusal(text)
+    expect refusal_of(:outreach, text)
       == "a row has a different number of cells than the header, on line 2"
   }
 }
 
-test "unmatched outreach is skipped only on request, and is returned" {
-  text = "date,email,outcome\n2027-01-06,x@y,opt out\n"
-  var book = acme_book()
-  expect add_outreach(edit book, text) fails BadRow { line: 2, .. }
-  expect add_outreach(edit book, text, :skip)
-    == [BadRow { line: 2, message: `"x@y" belongs to no company` }]
-  expect book == acme_book()
-}
-
-table Kind  | header: Str {
-  companies | "company,industry,employees,country"
-  contacts  | "email,company,role"
-  activity  | "date,email,action"
-  outreach  | "date,email,outcome"
-}
-
-// Returns a row that's accepted, and that differs from those with other numbers.
-fn Kind.row(self, number: Int) -> Text {
-  match self {
-    :companies => "Firm {number},Software,90,US"
-    :contacts => "p{number}@acme.example,Acme,Owner"
-    :activity => "2027-01-06,p{number}@acme.example,webinar"
-    :outreach => "2027-01-06,p{number}@acme.example,opt out"
-  }
-}
-
-fn Kind.load(self, edit book: Book, text: Str, unmatched: Unmatched = :skip) -> List<BadRow> {
-  match self {
-    :companies => {
-      add_companies(edit book, text)
-      []
-    }
-    :contacts => add_contacts(edit book, text, unmatched)
-    :activity => add_activity(edit book, text, unmatched)
-    :outreach => add_outreach(edit book, text, unmatched)
-  }
-}
-
-// What someone might type in a column of notes.
-table Note | text: Str {
-  empty    | ""
-  ditto    | `"`
-  quote    | `""""`
-  commas   | `",one line,"`
-  long     | "\"two,\n,lines\""
-  padded   | "\" ,\n, \""
-}
-
-type Column = Int where 0 <= it <= 4
-
-fn with_note(row: Str, note: Note, column: Column) -> Text {
-  var cells = row.split(',').list()
-  cells.insert(min(column, cells.size), note.text)
-  cells.join(",")
-}
-
-test "whatever is in its notes, a sheet loses no row unless it's refused" (
-  kind: Kind,
-  column: Column,
-  heading: Note,
-  notes: List<Note>,
-  is_from_windows: Bool,
-) {
-  rows = [copy kind.header] + List.filled_by(notes.size, number => kind.row(number))
-  var expected = acme_book(), book = acme_book(), text = "", ditto_lines = List<Int>()
-  _ = kind.load(edit expected, rows.join("\n"))
-  for at, note in [heading] + notes {
-    if note == :ditto { ditto_lines.push(text.count("\n") + 1) }
-    text.add(with_note(rows[at], note, column) + if is_from_windows { "\r\n" } else { "\n" })
-  }
-
-  skipped = kind.load(edit book, text) catch e {
-    expect not ditto_lines.is_empty()
-    if e is BadRow(row) {
-      expect row.line == ditto_lines[0] and row.message.contains("stray quote")
-    }
-
-    return
-  }
-
-  expect skipped.is_empty() and book == expected
-}
-
-test "ditto marks in two columns are refused as such, though their row has the wrong length" {
-  for rows in [
-    "\",2027-01-06,a@acme.example,webinar,\n,2027-01-06,a@acme.example,webinar,\"",
-    ",2027-01-06,a@acme.example,webinar,\"\n,\",a@acme.example,webinar,",
-  ] {
-    refusal = refusal_of("notes,date,email,action,more\n\n{rows}")
-    expect refusal.starts_with("line 3: ") and refusal.contains("stray quote")
-  }
-}
-
-const today = time.Date { year: 2027, month: 1, day: 6 }
-const fir_row: Str = "Fir Systems,fir.example,Software,200,US"
-
-fn companies_sheet(rows: [Str]) -> Text {
-  "company,domains,industry,employees,country\n{rows.join("\n")}"
-}
-
-fn fir_book() -> Book {
-  var book = Book.new(demo_playbook())
-  add_companies(edit book, companies_sheet([fir_row]))
-  book
+// Changes one byte of the companies, or cuts them off there.
+test "damaged input is read or refused, and never panics" (position: u8, new_byte: u8?) {
+  var damaged = copy companies.bytes, book = Book.new(demo_playbook())
+  at = Int(position) % damaged.size
+  if new_byte is some(byte) { damaged[at] = byte } else { damaged.truncate(at) }
+  add_companies(edit book, damaged.utf8_lossy()) catch _ {}
 }
 
 test "a sheet of activity that's refused and then mended counts once" {
@@ -338,4 +239,78 @@ test "a refused sheet of companies, contacts or outreach doesn't keep its first 
   rows: Str = "2027-01-06,bo@fir.example,customer\n2027-01-06,bo@fir.example,emailed"
   expect add_outreach(edit book, "date,email,outcome\n{rows}") fails BadRow { line: 3, .. }
   expect book.calls(today).map(listed => listed.why) == [:new]
+}
+
+// Stray quotes
+
+table header(kind: SheetKind) -> Str {
+  :companies => "company,industry,employees,country"
+  :contacts  => "email,company,role"
+  :activity  => "date,email,action"
+  :outreach  => "date,email,outcome"
+}
+
+// Returns a row that's accepted, and that differs from those with other numbers.
+fn good_row(kind: SheetKind, number: Int) -> Text {
+  match kind {
+    :companies => "Firm {number},Software,90,US"
+    :contacts => "p{number}@acme.example,Acme,Owner"
+    :activity => "2027-01-06,p{number}@acme.example,webinar"
+    :outreach => "2027-01-06,p{number}@acme.example,opt out"
+  }
+}
+
+// What someone might type in a column of notes.
+table Note | text: Str {
+  empty    | ""
+  ditto    | `"`
+  quote    | `""""`
+  commas   | `",one line,"`
+  long     | "\"two,\n,lines\""
+  padded   | "\" ,\n, \""
+}
+
+type Column = Int where 0 <= it <= 4
+
+fn with_note(row: Str, note: Note, column: Column) -> Text {
+  var cells = row.split(',').list()
+  cells.insert(min(column, cells.size), note.text)
+  cells.join(",")
+}
+
+test "whatever is in its notes, a sheet loses no row unless it's refused" (
+  kind: SheetKind,
+  column: Column,
+  heading: Note,
+  notes: List<Note>,
+  is_from_windows: Bool,
+) {
+  rows = [copy header(kind)] + List.filled_by(notes.size, number => good_row(kind, number))
+  var expected = acme_book(), book = acme_book(), text = "", ditto_lines = List<Int>()
+  _ = kind.load(edit expected, rows.join("\n"))
+  for at, note in [heading] + notes {
+    if note == :ditto { ditto_lines.push(text.count("\n") + 1) }
+    text.add(with_note(rows[at], note, column) + if is_from_windows { "\r\n" } else { "\n" })
+  }
+
+  skipped = kind.load(edit book, text) catch e {
+    expect not ditto_lines.is_empty()
+    if e is BadRow(row) {
+      expect row.line == ditto_lines[0] and row.message.contains("stray quote")
+    }
+
+    return
+  }
+
+  expect skipped.is_empty() and book == expected
+}
+
+test "ditto marks in two columns are refused as such, though their row has the wrong length" {
+  for rows in [
+    "\",2027-01-06,a@acme.example,webinar,\n,2027-01-06,a@acme.example,webinar,\"",
+    ",2027-01-06,a@acme.example,webinar,\"\n,\",a@acme.example,webinar,",
+  ] {
+    refusal = refusal_of(:activity, "notes,date,email,action,more\n\n{rows}")
+    expect refusal.starts_with("line 3: ") and refusal.contains("stray quote")
+  }
 }
