@@ -17,9 +17,35 @@ fn sample_book() -> Book {
   book
 }
 
+fn book_with_domains() -> Book {
+  var book = sample_book()
+  book.add_company("Cedar", attributes("Retail"), ["cedar.example", "Cedar.Test"])
+  book
+}
+
+fn acme_and_birch() -> Book {
+  var book = Book.new(demo_playbook())
+  software: List<(Text, Text)> = [("industry", "Software"), ("employees", "200"), ("country", "US")]
+  book.add_company("Acme", software, ["acme.example"])
+  book.add_company("Birch", software, ["birch.example"])
+  book.add_contact("ann@acme.example", "Acme", "Finance")
+  book
+}
+
 fn scores(book: Book) -> List<Text> {
   book.rank(today).map(lead => "{lead.company} {lead.assessment.score}")
 }
+
+fn reasons(book: Book, company: Str) -> List<Text> {
+  book.lead(company, today).assessment.contributions.map(part => match part.reason {
+    :action(repeats) => "{repeats.name} {part.points}"
+    :roles(roles) => "{roles.names.size} roles {part.points}"
+    :fast_track => "fast track {part.points}"
+    :fit_ceiling => "fit ceiling {part.points}"
+  })
+}
+
+// Ranking
 
 test "colleagues' activity is combined, however their names are typed" {
   var book = sample_book()
@@ -68,30 +94,27 @@ test "activity after the day is counted apart" {
   expect scores(book) == ["Birch 15", "Acme 0"] and book.count_after(today) == 1
 }
 
-test "what would be lost or miscredited is refused" {
-  var book = sample_book()
-  expect book.add_company(" ", attributes("")) fails Refusal.blank_company
-  expect book.add_company("ACME", attributes("")) fails Refusal.repeated_company("ACME")
-  expect book.add_contact("", "Acme") fails Refusal.blank_email
-  expect book.add_contact("cy@acme.example", "Acme Inc") fails Refusal.unknown_company("Acme Inc")
-  expect book.record(today, "cy@x.example", "webinar") fails Refusal.unmatched("cy@x.example")
-  expect book.record(today, "bo@birch.example", "call") fails Refusal.unknown_action("call")
-  expect book.lead("Cedar", today) fails Refusal.unknown_company("Cedar")
+test "a forecast that's refused names a company that's at fault" (has_asked: List<Bool>) {
+  // Only a company that has asked for a demo never goes cold.
+  var playbook = demo_playbook()
+  playbook.actions[demo_request].reward.fade = [fade.Step { under_days: 3_652_424, percent: 100 }]
+  var book = Book.new(playbook)
+  names = List.filled_by(has_asked.size, at => "Firm {at} Ltd")
+  for at, name in names {
+    book.add_company(name, attributes("Software"), ["{at}.example"])
+    book.record(today, "x@{at}.example", if has_asked[at] { "demo request" } else { "webinar" })
+  }
+
+  _ = book.rank(today) catch e {
+    expect names.count(name => "{e}".contains(name)) == 1
+    expect names.find_where(name => "{e}".contains(name)) is some(named) and has_asked[named]
+    return
+  }
+
+  expect not has_asked.has(true)
 }
 
-test "a person has one company and one role" {
-  var book = sample_book()
-  ann = "ann@acme.example"
-  book.add_contact(ann, each("acme", ""), "FINANCE")
-  expect book.add_contact(ann, "Birch", "Finance") fails Refusal.conflicting_contact(ann)
-  expect book.add_contact(ann, "Acme", "Legal") fails Refusal.conflicting_contact(ann)
-}
-
-fn book_with_domains() -> Book {
-  var book = sample_book()
-  book.add_company("Cedar", attributes("Retail"), ["cedar.example", "Cedar.Test"])
-  book
-}
+// Whose company someone belongs to
 
 test "someone with no company is matched by their domain" {
   var book = book_with_domains()
@@ -116,15 +139,6 @@ test "only the exact domain matches" {
   expect book.add_contact(email, "") fails Refusal(given) and given == refusal
 }
 
-test "a domain is bare, and has one owner" {
-  var book = book_with_domains()
-  expect book.add_company("Dale", attributes(""), [
-    "dale.example", "CEDAR.example",
-  ]) fails Refusal.shared_domain("CEDAR.example")
-  domain = each("", "https://dale.example", "@dale.example", "dale.example,")
-  expect book.add_company("Dale", attributes(""), [domain]) fails Refusal.bad_domain(domain)
-}
-
 test "a cell with two addresses isn't credited to the last one's company" {
   var book = book_with_domains()
   both = "ann@acme.example; cy@cedar.example"
@@ -133,23 +147,7 @@ test "a cell with two addresses isn't credited to the last one's company" {
   expect "{Refusal.unmatched(both)}" == "a single bare address is needed, and \"{both}\" isn't one"
 }
 
-fn acme_and_birch() -> Book {
-  var book = Book.new(demo_playbook())
-  software: List<(Text, Text)> = [("industry", "Software"), ("employees", "200"), ("country", "US")]
-  book.add_company("Acme", software, ["acme.example"])
-  book.add_company("Birch", software, ["birch.example"])
-  book.add_contact("ann@acme.example", "Acme", "Finance")
-  book
-}
-
-fn reasons(book: Book, company: Str) -> List<Text> {
-  book.lead(company, today).assessment.contributions.map(part => match part.reason {
-    :action(repeats) => "{repeats.name} {part.points}"
-    :roles(roles) => "{roles.names.size} roles {part.points}"
-    :fast_track => "fast track {part.points}"
-    :fit_ceiling => "fit ceiling {part.points}"
-  })
-}
+// Contacts who are added after their activity
 
 test "a contact who's added late takes their activity to their company" {
   var book = acme_and_birch()
@@ -206,6 +204,36 @@ test "activity that was refused isn't brought back by its contact" {
   expect scores(book) == ["Acme 0", "Birch 0"]
 }
 
+// Refusals
+
+test "what would be lost or miscredited is refused" {
+  var book = sample_book()
+  expect book.add_company(" ", attributes("")) fails Refusal.blank_company
+  expect book.add_company("ACME", attributes("")) fails Refusal.repeated_company("ACME")
+  expect book.add_contact("", "Acme") fails Refusal.blank_email
+  expect book.add_contact("cy@acme.example", "Acme Inc") fails Refusal.unknown_company("Acme Inc")
+  expect book.record(today, "cy@x.example", "webinar") fails Refusal.unmatched("cy@x.example")
+  expect book.record(today, "bo@birch.example", "call") fails Refusal.unknown_action("call")
+  expect book.lead("Cedar", today) fails Refusal.unknown_company("Cedar")
+}
+
+test "a domain is bare, and has one owner" {
+  var book = book_with_domains()
+  expect book.add_company("Dale", attributes(""), [
+    "dale.example", "CEDAR.example",
+  ]) fails Refusal.shared_domain("CEDAR.example")
+  domain = each("", "https://dale.example", "@dale.example", "dale.example,")
+  expect book.add_company("Dale", attributes(""), [domain]) fails Refusal.bad_domain(domain)
+}
+
+test "a person has one company and one role" {
+  var book = sample_book()
+  ann = "ann@acme.example"
+  book.add_contact(ann, each("acme", ""), "FINANCE")
+  expect book.add_contact(ann, "Birch", "Finance") fails Refusal.conflicting_contact(ann)
+  expect book.add_contact(ann, "Acme", "Legal") fails Refusal.conflicting_contact(ann)
+}
+
 test "an id that's given to another activity is refused, and a refusal doesn't use one up" {
   var book = acme_and_birch()
   ann = "ann@acme.example"
@@ -220,24 +248,4 @@ test "an id that's given to another activity is refused, and a refusal doesn't u
   expect book.record(today, ann, "call", "x1") fails Refusal.unknown_action("call")
   expect book.record(today, " ANN@acme.example", "Webinar ", "x1") == :repeat
   expect scores(book) == ["Acme 15", "Birch 0"] and book.repeat_count == 1
-}
-
-test "a forecast that's refused names a company that's at fault" (has_asked: List<Bool>) {
-  // Only a company that has asked for a demo never goes cold.
-  var playbook = demo_playbook()
-  playbook.actions[demo_request].reward.fade = [fade.Step { under_days: 3_652_424, percent: 100 }]
-  var book = Book.new(playbook)
-  names = List.filled_by(has_asked.size, at => "Firm {at} Ltd")
-  for at, name in names {
-    book.add_company(name, attributes("Software"), ["{at}.example"])
-    book.record(today, "x@{at}.example", if has_asked[at] { "demo request" } else { "webinar" })
-  }
-
-  _ = book.rank(today) catch e {
-    expect names.count(name => "{e}".contains(name)) == 1
-    expect names.find_where(name => "{e}".contains(name)) is some(named) and has_asked[named]
-    return
-  }
-
-  expect not has_asked.has(true)
 }

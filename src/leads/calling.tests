@@ -6,6 +6,30 @@ import ./sheets
 
 fn january(day: time.Day) -> Date { Date { year: 2027, month: 1, day } }
 
+// Returns the demo with these rows of outreach.csv.
+fn book_with(rows: [Str]) -> Book {
+  var book = demo_book()
+  _ = sheets.add_outreach(edit book, "date,email,outcome,until\n{rows.join("\n")}")
+  book
+}
+
+fn calls(book: Book, day: Date = today) -> List<Text> {
+  book.calls(day).map(call => "{call.lead.company}: {call.email} {call.why.name}")
+}
+
+fn held(book: Book) -> List<Text> {
+  book.held(today).map(hold => {
+    "{hold.lead.company}: {hold.why.name} {hold.back_on.map(day => "{day}") else "-"}"
+  })
+}
+
+const acme: Text = "Acme Freight: ann@acme.example new"
+const birch: Text = "Birch Labs: jonas@birch.example new"
+const corner: Text = "Corner Bakery: pat@mail.example new"
+const elm: Text = "Elm Analytics: eli@elm.example new"
+
+// Recording outreach
+
 test "an outcome matches whatever its case and outer spaces" {
   var book = demo_book()
   for outcome in [" No Answer", "CUSTOMER", "Opt Out "] {
@@ -45,21 +69,7 @@ test "rows after the day are counted, apart from opt-outs" {
   expect book.rank(january(7)) == demo_book().rank(january(7))
 }
 
-// Returns the demo with these rows of outreach.csv.
-fn book_with(rows: [Str]) -> Book {
-  var book = demo_book()
-  _ = sheets.add_outreach(edit book, "date,email,outcome,until\n{rows.join("\n")}")
-  book
-}
-
-fn calls(book: Book, day: Date = today) -> List<Text> {
-  book.calls(day).map(call => "{call.lead.company}: {call.email} {call.why.name}")
-}
-
-const acme: Text = "Acme Freight: ann@acme.example new"
-const birch: Text = "Birch Labs: jonas@birch.example new"
-const corner: Text = "Corner Bakery: pat@mail.example new"
-const elm: Text = "Elm Analytics: eli@elm.example new"
+// The call list
 
 test "with no outreach, each company that isn't cold is new, with its best person" {
   book = demo_book()
@@ -129,11 +139,17 @@ test "a contact can be named with no activity, but nobody for activity that's st
   expect calls(book) == [acme, birch, "Corner Bakery: zoe@bakery.example new", elm]
 }
 
-fn held(book: Book) -> List<Text> {
-  book.held(today).map(hold => {
-    "{hold.lead.company}: {hold.why.name} {hold.back_on.map(day => "{day}") else "-"}"
-  })
+test "a contact's address isn't respelled, though their role is" {
+  var book = Book.new(demo_playbook())
+  book.add_company("Fir", [("industry", ""), ("employees", ""), ("country", "")], ["weiß.example"])
+  book.add_contact("Bo@weiß.example", "", "Außendienst")
+  book.record(today, "BO@WEISS.example", "demo request")
+  expect book.calls(today) is [call]
+    and call.email == "bo@weiß.example"
+    and call.role == "aussendienst"
 }
+
+// The held list
 
 test "a late contact takes their outreach with them" {
   var book = demo_book()
@@ -167,14 +183,4 @@ test "a rest may outlast the calendar" {
   book.record_outreach(today, "ann@acme.example", "never")
   expect held(book) == ["Acme Freight: resting -"]
   expect book.calls(Date { year: 9999, month: 12, day: 31 }).is_empty()
-}
-
-test "a contact's address isn't respelled, though their role is" {
-  var book = Book.new(demo_playbook())
-  book.add_company("Fir", [("industry", ""), ("employees", ""), ("country", "")], ["weiß.example"])
-  book.add_contact("Bo@weiß.example", "", "Außendienst")
-  book.record(today, "BO@WEISS.example", "demo request")
-  expect book.calls(today) is [call]
-    and call.email == "bo@weiß.example"
-    and call.role == "aussendienst"
 }
