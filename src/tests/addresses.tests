@@ -110,3 +110,16 @@ test "someone who isn't a contact is named as their rows have it" with scenarios
     }
   })
 }
+
+test "a spelling is in lower case, and a contact's comes before any other row's" with scenarios {
+  with_fir(() => {
+    write_activity(["2027-01-06,ΝΙΚΟΣ@fir.example,demo request"])
+    expect listed() == ["Fir Systems, warm, 40, νικος@fir.example, -, new"]
+
+    write_activity(["2027-01-06,groß@fir.example,demo request"])
+    write_outreach(["2028-01-01,GROSS@fir.example,spoke"])
+    expect listed() == ["Fir Systems, warm, 40, gross@fir.example, -, new"]
+    write_contacts(["groß@fir.example,,"])
+    expect listed() == ["Fir Systems, warm, 40, groß@fir.example, -, new"]
+  })
+}

@@ -112,6 +112,19 @@ test "a person's own fast track counts in choosing whom to ring" with scenarios 
   })
 }
 
+test "two people on the same fast track tie, and the first address is named" with scenarios {
+  with_fir(() => {
+    write_activity([
+      bo_demo,
+      "2027-01-06,bo@fir.example,webinar",
+      "2027-01-01,al@fir.example,demo request",
+    ])
+    expect listed() == ["Fir Systems, warm, 55, bo@fir.example, -, new"]
+    write_file("demo/playbook.json", hot_demo_playbook())
+    expect listed() == ["Fir Systems, hot, 60, al@fir.example, -, new"]
+  })
+}
+
 test "a mistake in a fast track stops the run" with scenarios {
   with_demo(() => {
     for (entry, track) in [

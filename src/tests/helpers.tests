@@ -75,7 +75,7 @@ pub fn printed_rows(command: Str, count: Size) -> List<Text> {
 }
 
 pub fn listed(on: Str = "2027-01-06") -> List<Text> { printed_rows("calls demo --on {on}", 6) }
-pub fn held() -> List<Text> { printed_rows("calls --held demo --on 2027-01-06", 5) }
+pub fn held(on: Str = "2027-01-06") -> List<Text> { printed_rows("calls --held demo --on {on}", 5) }
 
 // Returns the message with which a command is refused, with or without --skip-unmatched.
 pub fn refusal_of(command: Str) -> Text {

@@ -2,8 +2,8 @@
 import server/scenarios { CommandResult, run_command, write_file }
 import ../leads/samples { activity_csv }
 import ./helpers {
-  demo_ranking, explain, first_calls, held, nobody_at_fir, refusal_of, with_demo, with_fir,
-  write_outreach,
+  bo_demo, demo_ranking, explain, first_calls, held, listed, nobody_at_fir, refusal_of, standing,
+  with_demo, with_fir, write_activity, write_outreach,
 }
 
 const joined_rows: Str =
@@ -48,6 +48,20 @@ test "a bad outreach row stops only calls, and an unmatched one may be skipped" 
       == CommandResult { exit_code: 1, stderr: "lead-bands: {unmatched}" }
     expect run_command("calls demo --on 2027-01-06 --skip-unmatched")
       == CommandResult { stdout: first_calls, stderr: "lead-bands: skipped {unmatched}" }
+  })
+}
+
+test "a cleared row has to be as long as its header, except in outreach.csv" with scenarios {
+  with_fir(() => {
+    write_activity([bo_demo, ",,"])
+    expect standing() == "warm 40: demo request +40"
+    write_activity([bo_demo, ","])
+    expect refusal_of("rank")
+      == "activity.csv: a row has a different number of cells than the header, on line 3"
+
+    write_activity([bo_demo])
+    write_outreach([",", ",,,,,"])
+    expect listed() == ["Fir Systems, warm, 40, bo@fir.example, -, new"]
   })
 }
 
