@@ -1,6 +1,7 @@
 // Tries addresses that are put together from pieces, wherever a Book takes one.
 import time { Date }
-import ./book { Book, Refusal }
+import ./book { Book }
+import ./refusal { Refusal }
 import ./samples { fir_book, today }
 import ./sheets
 

@@ -2,10 +2,11 @@
 // and typed in any case, against a model that keeps plain lists and compares no text.
 import time { Date }
 import ./bands { Band }
-import ./book { Book, Refusal }
+import ./book { Book }
 import ./fade { Step }
 import ./playbook { Action, Playbook, Reward }
 import ./profile { Criterion, Profile }
+import ./refusal { Refusal }
 import ./samples { today }
 
 // Birch's fit is low enough to be reached.

@@ -14,6 +14,7 @@ import ./fade
 import ./outreach
 import ./playbook
 import ./profile
+import ./refusal
 import ./scoring
 
 pub type Book = book.Book
@@ -59,5 +60,5 @@ pub type WhyHeld = account.WhyHeld
 // How a call can fail.
 pub type BadPlaybook = playbook.BadPlaybook
 pub type BadAttribute = profile.BadAttribute
-pub type Refusal = book.Refusal
+pub type Refusal = refusal.Refusal
 pub type BeyondCalendar = book.BeyondCalendar

@@ -1,6 +1,7 @@
 // Loads generated sheets of all four kinds into one Book. Each has to do just what its rows would
 // do one by one, or if it's refused, nothing.
-import ./book { Book, Refusal }
+import ./book { Book }
+import ./refusal { Refusal }
 import ./samples { SheetKind, demo_playbook, today }
 import ./sheets { BadRow, Unmatched }
 
