@@ -1,6 +1,7 @@
 // Decides whether one company is up for a call, and whom to ring there.
 import json { Json }
 import time { DayNumber }
+import ./address { Address }
 import ./interest { Event }
 import ./outreach { Row, has_opted_out, is_in_force }
 import ./playbook { Playbook }
@@ -19,7 +20,7 @@ pub type WhyHeld = customer | resting | nobody_to_call
 pub WhyHeld is Json { nobody_to_call as "nobody to call" }
 
 // One of a company's contacts, or someone else there who has activity.
-pub data Person { address: Text, is_contact: Bool, events: List<Event> }
+pub data Person { address: Address, is_contact: Bool, events: List<Event> }
 
 // The rule for the call list, in terms of all of a company's people and rows.
 pub spec fn why_listed(
@@ -84,7 +85,7 @@ pub spec fn has_nothing_new(
 }
 
 // `until` is the day that a call back fell due.
-pub data Pick { address: Text, why: Why, until: DayNumber? = none }
+pub data Pick { address: Address, why: Why, until: DayNumber? = none }
 
 // Returns whom to ring, or none if the company isn't up for a call.
 pub fn pick(
@@ -287,7 +288,7 @@ fn Account.pick(self, playbook: Playbook, is_cold: Bool, day: DayNumber) -> Pick
 
   called = @last_resting_call(day)
   choices = @people.filter(person => called is not some(last) or person.woke_after(playbook, last))
-  best = choices.min_by(person => (-person.worth(playbook, day), person.address[..]))
+  best = choices.min_by(person => (-person.worth(playbook, day), Str(person.address)))
     else panic("a company is listed only if there's someone to name")
   Pick { address: best.address, why }
 }
@@ -351,7 +352,7 @@ fn Account.last_waking_day(self, playbook: Playbook) -> DayNumber? {
   @people.filter_map(person => person.last_waking_day(playbook)).max()
 }
 
-data CallBack { until: DayNumber, address: Text }
+data CallBack { until: DayNumber, address: Address }
 
 fn Account.first_call_back(self) -> CallBack? {
   claim if result is some(first) {
@@ -369,7 +370,7 @@ fn Account.first_call_back(self) -> CallBack? {
     CallBack { until, address: row.address }
   })
 
-  call_backs.min_by(call_back => (call_back.until, call_back.address[..]))
+  call_backs.min_by(call_back => (call_back.until, Str(call_back.address)))
 }
 
 // Returns the date of the latest call whose rest covers `day`, or none if the company isn't

@@ -1,23 +1,46 @@
-// What counts as an email address, and how one is given back.
+// What counts as an email address, how two are matched, and how one is given back.
 import unicode { name_key }
 
-// Returns an address as it's given back: as it was written, but in lower case and trimmed.
-pub fn spelling_of(email: Str) -> Text { unicode.lower(unicode.trim(email)) }
+// What a person is matched by. It's not for showing, since it has ss for ß, and so may be a
+// stranger's address.
+pub type Address = distinct Text
 
-// Returns the key that an address is matched by. It's not for showing, since it has ss for ß, and
-// so may be a stranger's address.
-pub fn address_of(email: Str) -> Text { name_key(spelling_of(email)) }
+// An email address in each of its three shapes.
+pub type Email {
+  pub readonly written: Str,      // as it was given, for messages
+  pub readonly spelling: Text,    // as it's shown: trimmed, and in lower case
+  pub readonly address: Address,  // as it's matched
+  pub readonly is_bare: Bool,     // whether it's one address and nothing else
+}
+  claim @address == address_spelled(@spelling) and @is_bare == is_bare(@spelling)
+
+// Every address that a Book takes is converted and judged here.
+pub fn Email.new(written: Str) -> Email {
+  claim result.spelling == spelling_of(written)
+
+  spelling = spelling_of(written)
+  Email { written, address: address_spelled(spelling), is_bare: is_bare(spelling), spelling }
+}
+
+pub fn Email.is_blank(self) -> Bool { @spelling.is_empty() }
+
+pub fn spelling_of(written: Str) -> Text { unicode.lower(unicode.trim(written)) }
+pub fn address_spelled(spelling: Str) -> Address { Address(name_key(spelling)) }
+pub spec fn address_of(written: Str) -> Address { address_spelled(spelling_of(written)) }
+
+// Returns what's after the first @.
+pub fn Address.domain(self) -> Str? { Str(self).cut('@').1 }
 
 // For each address, the first by Unicode's character numbers of the spellings that were added.
-pub type Spellings { pub readonly by_address: Map<Text, Text> = Map() }
+pub type Spellings { pub readonly by_address: Map<Address, Text> = Map() }
   claim every address, spelling in @by_address {
-    is_bare(spelling) and name_key(spelling) == address
+    is_bare(spelling) and address_spelled(spelling) == address
   }
 
 pub fn Spellings.new() -> Spellings { Spellings {} }
 
-pub fn Spellings.add(edit self, address: Str, take spelling: Text) {
-  proved require is_bare(spelling) and name_key(spelling) == address
+pub fn Spellings.add(edit self, address: Address, take spelling: Text) {
+  proved require is_bare(spelling) and address_spelled(spelling) == address
 
   claim @by_address.get(address)
     == if (old @by_address).get(address) is some(known) and known < old spelling {
@@ -26,7 +49,7 @@ pub fn Spellings.add(edit self, address: Str, take spelling: Text) {
       old spelling
     }
 
-  claim every other: Text {
+  claim every other: Address {
     other == address or @by_address.get(other) == (old @by_address).get(other)
   }
 

@@ -191,7 +191,8 @@ test "lower case changes neither which addresses match nor which are bare" {
     c = Char.of(u32(code)) else continue
     if unicode.lower_char(c) == c { continue }
     for email in ["{c}@{c}", "a{c}@x", "{c}\u{323}\u{301}@x", "{c}\u{345}\u{301}@x"] {
-      expect address_of(email) == name_key(email) and is_bare(spelling_of(email)) == is_bare(email)
+      given = Email.new(email)
+      expect Str(given.address) == name_key(email) and given.is_bare == is_bare(email)
     }
   }
 }

@@ -13,25 +13,29 @@ import json { Json }
 import time { Date, DayNumber }
 import unicode { name_key }
 import ./account { Person, Why, WhyHeld }
-import ./address { Spellings, address_of, is_bare, spelling_of }
+import ./address { Address, Email, Spellings, address_of, address_spelled, is_bare, spelling_of }
 import ./assessment { Assessment }
 import ./forecast { NoSuchDay }
 import ./interest { Event }
 import ./outreach { BuiltIn, Outcome, RestDays, Row }
 import ./playbook { Playbook }
 import ./profile { BadAttribute, Fit, Rubric }
-import ./refusal { Refusal, bare_address }
+import ./refusal { Refusal, refuse_unless_bare }
 
-// The maps are keyed by `name_key`, so that case and outer spaces never split a company, a person
-// or a role in two. An `address` is the key of an `email`. An id is only trimmed, since some CRMs
-// tell ids apart by their case.
+// Names are kept by their `name_key` and people by their Address, so that case and outer spaces
+// never split a company, a person or a role in two. An id is only trimmed, since some CRMs tell ids
+// apart by their case.
+//
+// An Address can't be shown, so the Book also keeps how each one was spelled. A spelling from a
+// contact's own rows comes before one from activity or outreach, even if the contact is added
+// later.
 pub type Book {
   playbook: Playbook,
   action_positions: Map<Text, Size>,
   rest_days: Map<Text, RestDays>,
   rubric: Rubric,
   companies: Map<Text, Company> = Map(),
-  contacts: Map<Text, Contact> = Map(),
+  contacts: Map<Address, Contact> = Map(),
   company_keys_by_domain: Map<Text, Text> = Map(),
   activities_by_id: Map<Text, Activity> = Map(),
   pub readonly repeat_count: Size = 0,  // how many activities were left out as repeats
@@ -69,8 +73,12 @@ pub fn Book.new(take playbook: Playbook) -> Book {
 }
 
 // Says that `whole` has the entries of `first` and `second`, and no others.
-spec fn has_both<V: Copy>(whole: Map<Text, V>, first: Map<Text, V>, second: Map<Text, V>) -> Bool {
-  every key: Text {
+spec fn has_both<K: Key + Copy, V: Copy>(
+  whole: Map<K, V>,
+  first: Map<K, V>,
+  second: Map<K, V>,
+) -> Bool {
+  every key: K {
     identical(whole.get(key), second.get(key) else first.get(key))
   }
 }

@@ -1,6 +1,7 @@
 // The calls that a team has made, and what can come of one.
 import time { DayNumber }
 import unicode { name_key }
+import ./address { Address }
 
 // Every team has these outcomes, beside those in its playbook.
 pub table BuiltIn | key: Str {
@@ -30,7 +31,7 @@ pub fn find_bad_outcome(rests: [Rest]) -> Text? {
 pub type Outcome = rest(RestDays) | call_back(until: DayNumber) | customer | opt_out
 
 // One call. It has no company, since a contact who's added later may move it.
-pub data Row { address: Text, day: DayNumber, outcome: Outcome }
+pub data Row { address: Address, day: DayNumber, outcome: Outcome }
 
 // An opt-out counts whatever its date, so that a mistyped one never gets that person called.
 pub fn Row.counts_on(self, today: DayNumber) -> Bool { @day <= today or @outcome is :opt_out }
@@ -47,7 +48,7 @@ pub fn Row.rest_end(self) -> i128 {
 
 pub fn Row.rests_on(self, day: DayNumber) -> Bool { @day <= day < @rest_end() }
 
-pub spec fn has_opted_out(address: Str, rows: [Row]) -> Bool {
+pub spec fn has_opted_out(address: Address, rows: [Row]) -> Bool {
   any row in rows { row.address == address and row.outcome is :opt_out }
 }
 
@@ -68,8 +69,8 @@ pub spec fn is_in_force(row: Row, rows: [Row], today: DayNumber) -> Bool {
 }
 
 // Returns the addresses of those who have opted out.
-pub fn opted_out(rows: [Row]) -> Set<Text> {
-  claim every address: Text { result.has(address) == has_opted_out(address, rows) }
+pub fn opted_out(rows: [Row]) -> Set<Address> {
+  claim every address: Address { result.has(address) == has_opted_out(address, rows) }
 
   Set.of(rows.filter(row => row.outcome is :opt_out).map(row => row.address))
 }
@@ -92,7 +93,7 @@ pub fn in_force(rows: [Row], today: DayNumber) -> List<Row> {
 }
 
 // Returns the date of each address's latest row, up to `today`.
-fn last_days(rows: [Row], today: DayNumber) -> Map<Text, DayNumber> {
+fn last_days(rows: [Row], today: DayNumber) -> Map<Address, DayNumber> {
   claim every row in rows {
     row.day > today or (result.get(row.address) is some(last) and row.day <= last)
   }
@@ -101,7 +102,7 @@ fn last_days(rows: [Row], today: DayNumber) -> Map<Text, DayNumber> {
     last <= today and any row in rows { row.address == address and row.day == last }
   }
 
-  var latest = Map<Text, DayNumber>()
+  var latest = Map<Address, DayNumber>()
   for row in rows {
     if row.day > today { continue }
     latest[row.address] = max(row.day, latest.get(row.address) else row.day)

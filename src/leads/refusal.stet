@@ -1,6 +1,5 @@
 // Why a Book refuses what it's given, and how that's worded.
-import unicode { name_key }
-import ./address { is_bare, spelling_of }
+import ./address { Email }
 
 // A call that's refused leaves the book as it was.
 pub type Refusal =
@@ -30,7 +29,8 @@ Refusal is Shown {
       :blank_email => bare_address_needed("")
       :bad_email(email) => bare_address_needed(email)
       :conflicting_contact(email) => "\"{email}\" is listed already, with another company or role"
-      :unmatched(email) if not is_bare(spelling_of(email)) => bare_address_needed(email)
+      // An activity whose address isn't bare is unmatched too, so that it can be skipped.
+      :unmatched(email) if not Email.new(email).is_bare => bare_address_needed(email)
       :unmatched(email) => "\"{email}\" belongs to no company"
       :unknown_action(name) => "the playbook has no action \"{name}\""
       :conflicting_id(id) => "the id \"{id}\" is used already, with another date, address or action"
@@ -42,20 +42,14 @@ Refusal is Shown {
 }
 
 fn bare_address_needed(email: Str) -> Text {
-  problem = if spelling_of(email).is_empty() {
-    "this one is blank"
-  } else {
-    "\"{email}\" isn't one"
-  }
+  problem = if Email.new(email).is_blank() { "this one is blank" } else { "\"{email}\" isn't one" }
 
   "a single bare address is needed, and {problem}"
 }
 
 // A contact or an outreach row is never just unmatched for its address's shape, since skipping it
 // could lose an opt-out.
-pub fn bare_address(email: Str) -> Text fails Refusal {
-  spelling = spelling_of(email)
-  if spelling.is_empty() { fail Refusal.blank_email }
-  if not is_bare(spelling) { fail Refusal.bad_email(email) }
-  name_key(spelling)
+pub fn refuse_unless_bare(email: Email) fails Refusal {
+  if email.is_blank() { fail Refusal.blank_email }
+  if not email.is_bare { fail Refusal.bad_email(email.written) }
 }

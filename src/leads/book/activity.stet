@@ -3,7 +3,7 @@ part of book
 
 // A deed has no role, since that may only be learned later. `action` is a position in the playbook.
 type Deed { day: DayNumber, action: Size }
-type Activity { address: Text, deed: Deed }
+type Activity { address: Address, deed: Deed }
 
 // A repeat has the id, date, address and action of an accepted activity, and counts toward nothing.
 pub type Recorded = added | repeat
@@ -59,7 +59,7 @@ pub fn Book.record(
   }
 
   // Nothing else changes.
-  claim every other: Text {
+  claim every other: Address {
     other == address_of(email) or @deeds_of(other) == (old self).deeds_of(other)
   }
 
@@ -76,23 +76,25 @@ pub fn Book.record(
     other_spellings: @other_spellings,
   })
 
+  given = Email.new(email)
   id_key = unicode.trim(id)
-  activity = @check_activity(ActivityBatch {}, date, email, action_name, id_key) else {
+  deed = @check_activity(ActivityBatch {}, date, given, action_name, id_key) else {
     @repeat_count += 1
     return :repeat
   }
 
-  @keep_deeds(activity.address, [activity.deed])
-  if not @contacts.has(activity.address) {
-    @other_spellings.add(activity.address, spelling_of(email))
+  @keep_deeds(given.address, [deed])
+  if not @contacts.has(given.address) { @other_spellings.add(given.address, given.spelling) }
+
+  if not id_key.is_empty() {
+    @activities_by_id[id_key] = Activity { address: given.address, deed }
   }
 
-  if not id_key.is_empty() { @activities_by_id[id_key] = activity }
   :added
 }
 
 internal type ActivityBatch {
-  deeds_by_address: Map<Text, List<Deed>> = Map(),
+  deeds_by_address: Map<Address, List<Deed>> = Map(),
   activities_by_id: Map<Text, Activity> = Map(),
   repeat_count: Size = 0,
   spellings: Spellings = Spellings.new(),
@@ -103,7 +105,7 @@ internal type ActivityBatch {
 
 internal fn ActivityBatch.new() -> ActivityBatch { ActivityBatch {} }
 
-spec fn ActivityBatch.deeds_of(self, address: Str) -> [Deed] {
+spec fn ActivityBatch.deeds_of(self, address: Address) -> [Deed] {
   @deeds_by_address.get(address) else []
 }
 
@@ -140,30 +142,33 @@ internal fn ActivityBatch.add(
         or @activities_by_id.get(unicode.trim(id)) == Activity { address: address_of(email), deed })
   }
 
-  claim every other: Text {
-    (other == address_of(email) or @deeds_of(other) == (old self).deeds_of(other))
-      and (other == unicode.trim(id)
-        or @activities_by_id.get(other) == (old @activities_by_id).get(other))
+  claim every other: Address {
+    other == address_of(email) or @deeds_of(other) == (old self).deeds_of(other)
   }
 
+  claim every other: Text {
+    other == unicode.trim(id) or @activities_by_id.get(other) == (old @activities_by_id).get(other)
+  }
+
+  given = Email.new(email)
   id_key = unicode.trim(id)
-  activity = book.check_activity(self, date, email, action_name, id_key) else {
+  deed = book.check_activity(self, date, given, action_name, id_key) else {
     @repeat_count += 1
     return
   }
 
-  @deeds_by_address.get_or_insert(activity.address, []).push(activity.deed)
-  if not book.contacts.has(activity.address) {
-    @spellings.add(activity.address, spelling_of(email))
-  }
+  @deeds_by_address.get_or_insert(given.address, []).push(deed)
+  if not book.contacts.has(given.address) { @spellings.add(given.address, given.spelling) }
 
-  if not id_key.is_empty() { @activities_by_id[id_key] = activity }
+  if not id_key.is_empty() {
+    @activities_by_id[id_key] = Activity { address: given.address, deed }
+  }
 }
 
 internal fn Book.take_activity(edit self, take batch: ActivityBatch) {
   proved require batch.fits(self)
 
-  claim every address: Text {
+  claim every address: Address {
     @deeds_of(address) == (old self).deeds_of(address) + (old batch).deeds_of(address)
   }
 
@@ -179,7 +184,7 @@ internal fn Book.take_activity(edit self, take batch: ActivityBatch) {
   })
 
   for address, deeds in batch.deeds_by_address {
-    invariant every key: Text {
+    invariant every key: Address {
       @deeds_of(key)
         == (old self).deeds_of(key) + if _rest.has(key) { [] } else { batch.deeds_of(key) }
     }
@@ -197,14 +202,14 @@ fn Book.check_activity(
   self,
   batch: ActivityBatch,
   date: Date,
-  email: Str,
+  email: Email,
   action_name: Str,
   id_key: Str,
-) -> Activity? fails Refusal {
+) -> Deed? fails Refusal {
   spec action_at = @playbook.find_action(action_name)
   spec earlier = batch.activities_by_id.get(id_key) else @activities_by_id.get(id_key)
   spec is_same = earlier is some(first)
-    and first.address == address_of(email)
+    and first.address == email.address
     and first.deed.day == date.day_number()
     and action_at == first.deed.action
 
@@ -215,26 +220,28 @@ fn Book.check_activity(
   claim (fails :unmatched(_))
     == (action_at is not none
       and (earlier is none or is_same)
-      and (not is_bare(spelling_of(email)) or @owner(address_of(email)) is none))
+      and (not email.is_bare or @owner(email.address) is none))
   claim if succeeds { (result is none) == is_same }
 
   action =
     @action_positions.get(name_key(action_name)) else fail Refusal.unknown_action(action_name)
-  spelling = spelling_of(email)
-  activity = Activity { address: name_key(spelling), deed: Deed { day: date.day_number(), action } }
+  deed = Deed { day: date.day_number(), action }
   known = batch.activities_by_id.get(id_key) else @activities_by_id.get(id_key)
-  if known is some(first) and first != activity { fail Refusal.conflicting_id(id_key) }
-  if not is_bare(spelling) or @find_owner(activity.address) is none {
-    fail Refusal.unmatched(email)
+  if known is some(first) and (first.address != email.address or first.deed != deed) {
+    fail Refusal.conflicting_id(id_key)
   }
 
-  if known is none { activity } else { none }
+  if not email.is_bare or @find_owner(email.address) is none {
+    fail Refusal.unmatched(email.written)
+  }
+
+  if known is none { deed } else { none }
 }
 
-fn Book.keep_deeds(edit self, address: Text, deeds: [Deed]) {
+fn Book.keep_deeds(edit self, address: Address, deeds: [Deed]) {
   proved require @owner(address) is not none
 
-  claim every key: Text {
+  claim every key: Address {
     @deeds_of(key) == (old self).deeds_of(key) + if key == address { deeds } else { [] }
   }
 
@@ -251,7 +258,7 @@ fn Book.keep_deeds(edit self, address: Text, deeds: [Deed]) {
 }
 
 // All that's been recorded for an address.
-spec fn Book.deeds_of(self, address: Str) -> [Deed] {
+spec fn Book.deeds_of(self, address: Address) -> [Deed] {
   key = @owner(address) else return []
   company = @companies.get(key) else return []
   company.deeds_by_address.get(address) else []

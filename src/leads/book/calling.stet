@@ -16,7 +16,7 @@ pub fn Book.calls(self, today: Date) -> List<Call> fails BeyondCalendar {
   claim if succeeds {
     every call in result {
       every row in @outreach {
-        (row.outcome is not :opt_out or row.address != name_key(call.email))
+        (row.outcome is not :opt_out or row.address != address_spelled(call.email))
           and (row.outcome is not :customer
             or row.day > today.day_number()
             or @owner(row.address) != name_key(call.lead.company))
@@ -30,7 +30,9 @@ pub fn Book.calls(self, today: Date) -> List<Call> fails BeyondCalendar {
   }
 
   claim if succeeds {
-    every call in result { @owner(name_key(call.email)) == name_key(call.lead.company) }
+    every call in result {
+      @owner(address_spelled(call.email)) == name_key(call.lead.company)
+    }
   }
 
   // The list has just those of `rank`'s leads that the rule gives a reason for.
@@ -95,8 +97,8 @@ fn Book.call_of(self, lead: Lead, directory: Directory, today: Date) -> Call? {
   claim if result is some(call) {
     call.lead == lead
       and is_bare(call.email)
-      and @owner(name_key(call.email)) == name_key(lead.company)
-      and not outreach.has_opted_out(name_key(call.email), @outreach)
+      and @owner(address_spelled(call.email)) == name_key(lead.company)
+      and not outreach.has_opted_out(address_spelled(call.email), @outreach)
   }
 
   key = name_key(lead.company)
@@ -118,8 +120,8 @@ fn Book.call_of(self, lead: Lead, directory: Directory, today: Date) -> Call? {
 }
 
 // A contact's own rows come before their activity and outreach.
-fn Book.spelling_at(self, address: Str) -> Text {
-  claim is_bare(result) and name_key(result) == address
+fn Book.spelling_at(self, address: Address) -> Text {
+  claim is_bare(result) and address_spelled(result) == address
 
   @contact_spellings.by_address.get(address)
     else @other_spellings.by_address.get(address)

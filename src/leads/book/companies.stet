@@ -1,7 +1,7 @@
 // Takes in companies and their domains.
 part of book
 
-type Company { name: Text, fit: Fit, deeds_by_address: Map<Text, List<Deed>> = Map() }
+type Company { name: Text, fit: Fit, deeds_by_address: Map<Address, List<Deed>> = Map() }
 
 // `attributes` has a name and a value for each attribute that the profile asks about. An address
 // at exactly one of the `domains` belongs to this company, unless its contact names another.

@@ -33,13 +33,13 @@ pub fn Book.add_contact(edit self, email: Str, company: Str, role: Str = "") fai
   }
 
   // Nobody is moved to another company or role, and nobody else is added.
-  claim every key: Text {
+  claim every key: Address {
     before = (old @contacts).get(key)
     @contacts.get(key) == before or (key == address_of(email) and before is none)
   }
 
   // No activity is lost, doubled or given to another person.
-  claim every address: Text { @deeds_of(address) == (old self).deeds_of(address) }
+  claim every address: Address { @deeds_of(address) == (old self).deeds_of(address) }
   claim @has_companies_of(old self)
   claim identical(self, Book {
     ..old self,
@@ -48,13 +48,13 @@ pub fn Book.add_contact(edit self, email: Str, company: Str, role: Str = "") fai
     contact_spellings: @contact_spellings,
   })
 
-  (address, contact) = @check_contact(ContactBatch {}, email, company, role)
-  @keep_contact(address, contact)
-  @contact_spellings.add(address, spelling_of(email))
+  given = Email.new(email)
+  @keep_contact(given.address, @check_contact(ContactBatch {}, given, company, role))
+  @contact_spellings.add(given.address, given.spelling)
 }
 
 internal type ContactBatch {
-  contacts: Map<Text, Contact> = Map(),
+  contacts: Map<Address, Contact> = Map(),
   spellings: Spellings = Spellings.new(),
 }
 
@@ -71,25 +71,26 @@ internal fn ContactBatch.add(edit self, book: Book, email: Str, company: Str, ro
 
   // It has the contact that was checked, and nobody is moved to another company or role.
   claim if succeeds {
-    book.check_contact(old self, email, company, role) returns checked
-      and @contacts.get(address_of(email)) == checked.1
+    book.check_contact(old self, Email.new(email), company, role) returns checked
+      and @contacts.get(address_of(email)) == checked
   }
 
-  claim every key: Text {
+  claim every key: Address {
     before = (old @contacts).get(key)
     @contacts.get(key) == before or (key == address_of(email) and before is none)
   }
 
-  (address, contact) = book.check_contact(self, email, company, role)
-  @spellings.add(address, spelling_of(email))
-  @contacts[address] = contact
+  given = Email.new(email)
+  contact = book.check_contact(self, given, company, role)
+  @spellings.add(given.address, given.spelling)
+  @contacts[given.address] = contact
 }
 
 internal fn Book.take_contacts(edit self, take batch: ContactBatch) {
   proved require batch.fits(self)
 
   claim has_both(@contacts, old @contacts, old batch.contacts)
-  claim every address: Text { @deeds_of(address) == (old self).deeds_of(address) }
+  claim every address: Address { @deeds_of(address) == (old self).deeds_of(address) }
   claim @has_companies_of(old self)
   claim identical(self, Book {
     ..old self,
@@ -102,46 +103,43 @@ internal fn Book.take_contacts(edit self, take batch: ContactBatch) {
   @contact_spellings.add_all(take batch.spellings)
 }
 
-// Returns the contact and their address.
-fn Book.check_contact(
-  self,
-  batch: ContactBatch,
-  email: Str,
-  company: Str,
-  role: Str,
-) -> (Text, Contact) fails Refusal {
-  address = bare_address(email)
-  known = batch.contacts.get(address) else @contacts.get(address)
+fn Book.check_contact(self, batch: ContactBatch, email: Email, company: Str, role: Str) -> Contact
+    fails Refusal {
+  refuse_unless_bare(email)
+  known = batch.contacts.get(email.address) else @contacts.get(email.address)
   var company_key = name_key(company)
   if company_key.is_empty() {
     company_key = if known is some(earlier) {
       earlier.company_key
     } else {
-      @find_owner(address) else fail Refusal.unmatched(email)
+      @find_owner(email.address) else fail Refusal.unmatched(email.written)
     }
   }
 
   if not @companies.has(company_key) { fail Refusal.unknown_company(company) }
   role_key = name_key(role)
   contact = Contact { company_key, role: if role_key.is_empty() { none } else { role_key } }
-  if known is some(earlier) and earlier != contact { fail Refusal.conflicting_contact(email) }
-  (address, contact)
+  if known is some(earlier) and earlier != contact {
+    fail Refusal.conflicting_contact(email.written)
+  }
+
+  contact
 }
 
 // Says that a contact's company is listed, and that they're new or as the book has them.
-spec fn Book.admits(self, address: Text, contact: Contact) -> Bool {
+spec fn Book.admits(self, address: Address, contact: Contact) -> Bool {
   @companies.has(contact.company_key)
     and (@contacts.get(address) is not some(known) or known == contact)
 }
 
-fn Book.keep_contact(edit self, address: Text, contact: Contact) {
+fn Book.keep_contact(edit self, address: Address, contact: Contact) {
   proved require @admits(address, contact)
 
-  claim every key: Text {
+  claim every key: Address {
     @contacts.get(key) == if key == address { contact } else { (old @contacts).get(key) }
   }
 
-  claim every key: Text { @deeds_of(key) == (old self).deeds_of(key) }
+  claim every key: Address { @deeds_of(key) == (old self).deeds_of(key) }
   claim @has_companies_of(old self)
   claim identical(self, Book { ..old self, contacts: @contacts, companies: @companies })
 
@@ -154,6 +152,6 @@ fn Book.keep_contact(edit self, address: Text, contact: Contact) {
   }
 }
 
-spec fn Book.role_of(self, address: Str) -> Text? {
+spec fn Book.role_of(self, address: Address) -> Text? {
   if @contacts.get(address) is some(contact) { contact.role } else { none }
 }

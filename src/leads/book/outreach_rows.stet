@@ -40,9 +40,10 @@ pub fn Book.record_outreach(edit self, date: Date, email: Str, outcome: Str, unt
 
   claim identical(self, Book { ..old self, outreach: @outreach, other_spellings: @other_spellings })
 
-  row = @check_outreach(date, email, outcome, until)
-  if not @contacts.has(row.address) { @other_spellings.add(row.address, spelling_of(email)) }
-  @outreach.push(row)
+  given = Email.new(email)
+  checked = @check_outreach(date, given, outcome, until)
+  if not @contacts.has(given.address) { @other_spellings.add(given.address, given.spelling) }
+  @outreach.push(Row { address: given.address, day: date.day_number(), outcome: checked })
 }
 
 // No outreach row is refused because of another.
@@ -60,12 +61,16 @@ internal fn OutreachBatch.add(
 ) fails Refusal {
   claim if fails { identical(self, old self) }
   claim if succeeds {
-    book.check_outreach(date, email, outcome, until) returns added and @rows == old @rows + [added]
+    book.check_outreach(date, Email.new(email), outcome, until) returns checked
+      and @rows
+        == old @rows
+          + [Row { address: address_of(email), day: date.day_number(), outcome: checked }]
   }
 
-  row = book.check_outreach(date, email, outcome, until)
-  if not book.contacts.has(row.address) { @spellings.add(row.address, spelling_of(email)) }
-  @rows.push(row)
+  given = Email.new(email)
+  checked = book.check_outreach(date, given, outcome, until)
+  if not book.contacts.has(given.address) { @spellings.add(given.address, given.spelling) }
+  @rows.push(Row { address: given.address, day: date.day_number(), outcome: checked })
 }
 
 internal fn Book.take_outreach(edit self, take batch: OutreachBatch) {
@@ -76,12 +81,12 @@ internal fn Book.take_outreach(edit self, take batch: OutreachBatch) {
   @other_spellings.add_all(take batch.spellings)
 }
 
-fn Book.check_outreach(self, date: Date, email: Str, outcome: Str, until: Date?) -> Row
+fn Book.check_outreach(self, date: Date, email: Email, outcome: Str, until: Date?) -> Outcome
     fails Refusal {
   known_outcome = @outcome_of(outcome, date, until)
-  row = Row { address: bare_address(email), day: date.day_number(), outcome: known_outcome }
-  if @find_owner(row.address) is none { fail Refusal.unmatched(email) }
-  row
+  refuse_unless_bare(email)
+  if @find_owner(email.address) is none { fail Refusal.unmatched(email.written) }
+  known_outcome
 }
 
 fn Book.outcome_of(self, name: Str, date: Date, until: Date?) -> Outcome fails Refusal {
