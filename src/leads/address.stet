@@ -28,19 +28,22 @@ pub fn spelling_of(written: Str) -> Text { unicode.lower(unicode.trim(written)) 
 pub fn address_spelled(spelling: Str) -> Address { Address(name_key(spelling)) }
 pub spec fn address_of(written: Str) -> Address { address_spelled(spelling_of(written)) }
 
+// Says that a spelling is bare, and is one of this address's.
+pub spec fn Address.is_spelled(self, spelling: Str) -> Bool {
+  is_bare(spelling) and address_spelled(spelling) == self
+}
+
 // Returns what's after the first @.
 pub fn Address.domain(self) -> Str? { Str(self).cut('@').1 }
 
 // For each address, the first by Unicode's character numbers of the spellings that were added.
 pub type Spellings { pub readonly by_address: Map<Address, Text> = Map() }
-  claim every address, spelling in @by_address {
-    is_bare(spelling) and address_spelled(spelling) == address
-  }
+  claim every address, spelling in @by_address { address.is_spelled(spelling) }
 
 pub fn Spellings.new() -> Spellings { Spellings {} }
 
 pub fn Spellings.add(edit self, address: Address, take spelling: Text) {
-  proved require is_bare(spelling) and address_spelled(spelling) == address
+  proved require address.is_spelled(spelling)
 
   claim @by_address.get(address)
     == if (old @by_address).get(address) is some(known) and known < old spelling {

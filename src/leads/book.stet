@@ -6,6 +6,10 @@
 //
 // A sheet's rows are checked into a batch, which the Book then takes whole. So a sheet that's
 // refused changes nothing, and loading one never copies the Book, however large that is.
+//
+// Each kind of row has one `check_` function, which has all of its rules, and one `put_` function,
+// which stores it in a Book or a batch alike. A contact needs no `put_`, being one entry in a map.
+// A single row skips the batch, since making one for it takes 10 to 20% longer.
 part book/ranking, book/calling, book/predictions, book/owners
 part book/companies, book/contacts, book/activity, book/outreach_rows
 
@@ -26,9 +30,8 @@ import ./refusal { Refusal, refuse_unless_bare }
 // never split a company, a person or a role in two. An id is only trimmed, since some CRMs tell ids
 // apart by their case.
 //
-// An Address can't be shown, so the Book also keeps how each one was spelled. A spelling from a
-// contact's own rows comes before one from activity or outreach, even if the contact is added
-// later.
+// An Address isn't for showing, so the Book also keeps how each one was spelled: in the Contact, or
+// for anyone else, in `other_spellings`. Once someone is a contact, only the first is used.
 pub type Book {
   playbook: Playbook,
   action_positions: Map<Text, Size>,
@@ -40,7 +43,6 @@ pub type Book {
   activities_by_id: Map<Text, Activity> = Map(),
   pub readonly repeat_count: Size = 0,  // how many activities were left out as repeats
   outreach: List<Row> = [],
-  contact_spellings: Spellings = Spellings.new(),
   other_spellings: Spellings = Spellings.new(),  // from the rows of those who weren't contacts
 }
   // What's kept for speed agrees with the playbook.
@@ -52,6 +54,8 @@ pub type Book {
   // Every contact and every domain belongs to a company that's listed.
   claim every _, contact in @contacts { @companies.has(contact.company_key) }
   claim every _, company_key in @company_keys_by_domain { @companies.has(company_key) }
+  // A contact is spelled in a way that's safe to show.
+  claim every address, contact in @contacts { address.is_spelled(contact.spelling) }
   // What someone did is only ever kept by the company that they belong to now.
   claim every key, company in @companies {
     every address, _ in company.deeds_by_address { @owner(address) == key }

@@ -48,14 +48,12 @@ pub fn Book.record(
         == (old self).deeds_of(address_of(email)) + [Deed { day: date.day_number(), action }]
   }
 
-  // An accepted id stands for this activity from now on, and no other id changes.
-  claim if succeeds and not unicode.trim(id).is_empty() and action_at is some(action) {
-    @activities_by_id.get(unicode.trim(id))
-      == Activity { address: address_of(email), deed: Deed { day: date.day_number(), action } }
-  }
-
-  claim every other: Text {
-    other == unicode.trim(id) or @activities_by_id.get(other) == (old @activities_by_id).get(other)
+  claim if succeeds and action_at is some(action) {
+    deed = Deed { day: date.day_number(), action }
+    kept_id(@activities_by_id, old @activities_by_id, id, Activity {
+      address: address_of(email),
+      deed,
+    })
   }
 
   // Nothing else changes.
@@ -76,20 +74,19 @@ pub fn Book.record(
     other_spellings: @other_spellings,
   })
 
-  given = Email.new(email)
-  id_key = unicode.trim(id)
-  deed = @check_activity(ActivityBatch {}, date, given, action_name, id_key) else {
+  checked = @check_activity(date, email, action_name, id) else {
     @repeat_count += 1
     return :repeat
   }
 
-  @keep_deeds(given.address, [deed])
-  if not @contacts.has(given.address) { @other_spellings.add(given.address, given.spelling) }
-
-  if not id_key.is_empty() {
-    @activities_by_id[id_key] = Activity { address: given.address, deed }
-  }
-
+  company_key = @find_owner(checked.activity.address) else panic("the address was checked")
+  edit company = @companies.get(company_key) else panic("a contact's company is listed")
+  put_activity(
+    edit company.deeds_by_address,
+    edit @activities_by_id,
+    edit @other_spellings,
+    checked,
+  )
   :added
 }
 
@@ -138,31 +135,22 @@ internal fn ActivityBatch.add(
     deed = Deed { day: date.day_number(), action }
     @repeat_count == old @repeat_count
       and @deeds_of(address_of(email)) == (old self).deeds_of(address_of(email)) + [deed]
-      and (unicode.trim(id).is_empty()
-        or @activities_by_id.get(unicode.trim(id)) == Activity { address: address_of(email), deed })
+      and kept_id(@activities_by_id, old @activities_by_id, id, Activity {
+        address: address_of(email),
+        deed,
+      })
   }
 
   claim every other: Address {
     other == address_of(email) or @deeds_of(other) == (old self).deeds_of(other)
   }
 
-  claim every other: Text {
-    other == unicode.trim(id) or @activities_by_id.get(other) == (old @activities_by_id).get(other)
-  }
-
-  given = Email.new(email)
-  id_key = unicode.trim(id)
-  deed = book.check_activity(self, date, given, action_name, id_key) else {
+  checked = book.check_activity(date, email, action_name, id, self) else {
     @repeat_count += 1
     return
   }
 
-  @deeds_by_address.get_or_insert(given.address, []).push(deed)
-  if not book.contacts.has(given.address) { @spellings.add(given.address, given.spelling) }
-
-  if not id_key.is_empty() {
-    @activities_by_id[id_key] = Activity { address: given.address, deed }
-  }
+  put_activity(edit @deeds_by_address, edit @activities_by_id, edit @spellings, checked)
 }
 
 internal fn Book.take_activity(edit self, take batch: ActivityBatch) {
@@ -197,19 +185,24 @@ internal fn Book.take_activity(edit self, take batch: ActivityBatch) {
   @other_spellings.add_all(take batch.spellings)
 }
 
+// `id` is trimmed, and may be blank.
+type CheckedActivity { id: Text, activity: Activity, spelling: Text? }
+  claim @spelling is not some(kept) or @activity.address.is_spelled(kept)
+
 // Returns none for a repeat.
 fn Book.check_activity(
   self,
-  batch: ActivityBatch,
   date: Date,
-  email: Email,
+  email: Str,
   action_name: Str,
-  id_key: Str,
-) -> Deed? fails Refusal {
+  id: Str,
+  batch: ActivityBatch = ActivityBatch {},  // the rows above it, if it's in a sheet
+) -> CheckedActivity? fails Refusal {
   spec action_at = @playbook.find_action(action_name)
-  spec earlier = batch.activities_by_id.get(id_key) else @activities_by_id.get(id_key)
+  spec earlier =
+    batch.activities_by_id.get(unicode.trim(id)) else @activities_by_id.get(unicode.trim(id))
   spec is_same = earlier is some(first)
-    and first.address == email.address
+    and first.address == address_of(email)
     and first.deed.day == date.day_number()
     and action_at == first.deed.action
 
@@ -220,22 +213,32 @@ fn Book.check_activity(
   claim (fails :unmatched(_))
     == (action_at is not none
       and (earlier is none or is_same)
-      and (not email.is_bare or @owner(email.address) is none))
+      and (not is_bare(spelling_of(email)) or @owner(address_of(email)) is none))
   claim if succeeds { (result is none) == is_same }
 
   action =
     @action_positions.get(name_key(action_name)) else fail Refusal.unknown_action(action_name)
-  deed = Deed { day: date.day_number(), action }
+  given = Email.new(email)
+  activity = Activity { address: given.address, deed: Deed { day: date.day_number(), action } }
+  id_key = unicode.trim(id)
   known = batch.activities_by_id.get(id_key) else @activities_by_id.get(id_key)
-  if known is some(first) and (first.address != email.address or first.deed != deed) {
-    fail Refusal.conflicting_id(id_key)
-  }
+  if known is some(first) and first != activity { fail Refusal.conflicting_id(id_key) }
+  if not given.is_bare or @find_owner(activity.address) is none { fail Refusal.unmatched(email) }
+  if known is not none { return none }
+  spelling = @spelling_to_keep(activity.address, given.spelling)
+  CheckedActivity { id: id_key, activity, spelling }
+}
 
-  if not email.is_bare or @find_owner(email.address) is none {
-    fail Refusal.unmatched(email.written)
-  }
-
-  if known is none { deed } else { none }
+fn put_activity(
+  edit deeds_by_address: Map<Address, List<Deed>>,
+  edit activities_by_id: Map<Text, Activity>,
+  edit spellings: Spellings,
+  take checked: CheckedActivity,
+) {
+  CheckedActivity { id, activity, spelling } = take checked
+  deeds_by_address.get_or_insert(activity.address, []).push(activity.deed)
+  if take spelling is some(kept) { spellings.add(activity.address, kept) }
+  if not id.is_empty() { activities_by_id[id] = activity }
 }
 
 fn Book.keep_deeds(edit self, address: Address, deeds: [Deed]) {
@@ -262,4 +265,16 @@ spec fn Book.deeds_of(self, address: Address) -> [Deed] {
   key = @owner(address) else return []
   company = @companies.get(key) else return []
   company.deeds_by_address.get(address) else []
+}
+
+// Says that an id that isn't blank stands for this activity from now on, and no other id changes.
+spec fn kept_id(
+  now: Map<Text, Activity>,
+  before: Map<Text, Activity>,
+  id: Str,
+  activity: Activity,
+) -> Bool {
+  key = unicode.trim(id)
+  (key.is_empty() or now.get(key) == activity)
+    and every other: Text { other == key or now.get(other) == before.get(other) }
 }

@@ -123,7 +123,7 @@ fn Book.call_of(self, lead: Lead, directory: Directory, today: Date) -> Call? {
 fn Book.spelling_at(self, address: Address) -> Text {
   claim is_bare(result) and address_spelled(result) == address
 
-  @contact_spellings.by_address.get(address)
+  @contacts.get(address)?.spelling
     else @other_spellings.by_address.get(address)
     else panic("each address is kept with a spelling")
 }

@@ -14,39 +14,17 @@ pub fn Book.add_company(edit self, name: Str, attributes: [(Text, Text)], domain
     })
 
   claim if fails { identical(self, old self) }
-
-  // The company is new, and has the fit of its own attributes and no activity.
   claim if succeeds {
-    not (old @companies).has(name_key(name))
-      and @companies.get(name_key(name)) is some(added)
-      and added.name == unicode.trim(name)
-      and added.fit == @playbook.profile.fit(attributes)
-      and added.deeds_by_address.is_empty()
-  }
-
-  // It gets its own domains, and takes none from another company.
-  claim if succeeds {
-    every key: Text {
-      before = (old @company_keys_by_domain).get(key)
-      if domains.any(domain => name_key(domain) == key) {
-        before is none and @company_keys_by_domain.get(key) == name_key(name)
-      } else {
-        @company_keys_by_domain.get(key) == before
-      }
-    }
-  }
-
-  claim every other: Text {
-    other == name_key(name) or @companies.get(other) == (old @companies).get(other)
+    gained_company(@companies, old @companies, name, @playbook.profile.fit(attributes))
+      and gained_domains(@company_keys_by_domain, old @company_keys_by_domain, domains, name)
   }
 
   claim @playbook == old @playbook and identical(@contacts, old @contacts)
   claim identical(@activities_by_id, old @activities_by_id) and @repeat_count == old @repeat_count
   claim @outreach == old @outreach
 
-  company = @check_company(CompanyBatch {}, name, attributes, domains)
-  put_domains(edit @company_keys_by_domain, domains, name_key(name))
-  @companies[name_key(name)] = company
+  company = @check_company(name, attributes, domains)
+  put_company(edit @companies, edit @company_keys_by_domain, name_key(name), company, domains)
 }
 
 internal type CompanyBatch {
@@ -77,30 +55,13 @@ internal fn CompanyBatch.add(
 ) fails Refusal | BadAttribute {
   claim if (old self).fits(book) { @fits(book) }
   claim if fails { identical(self, old self) }
-
-  // The company is new, and gets the fit of its own attributes and its own domains.
   claim if succeeds {
-    not (old @companies).has(name_key(name))
-      and @companies.get(name_key(name)) is some(added)
-      and added.name == unicode.trim(name)
-      and added.fit == book.playbook.profile.fit(attributes)
-      and every key: Text {
-        before = (old @company_keys_by_domain).get(key)
-        if domains.any(domain => name_key(domain) == key) {
-          before is none and @company_keys_by_domain.get(key) == name_key(name)
-        } else {
-          @company_keys_by_domain.get(key) == before
-        }
-      }
+    gained_company(@companies, old @companies, name, book.playbook.profile.fit(attributes))
+      and gained_domains(@company_keys_by_domain, old @company_keys_by_domain, domains, name)
   }
 
-  claim every other: Text {
-    other == name_key(name) or @companies.get(other) == (old @companies).get(other)
-  }
-
-  company = book.check_company(self, name, attributes, domains)
-  put_domains(edit @company_keys_by_domain, domains, name_key(name))
-  @companies[name_key(name)] = company
+  company = book.check_company(name, attributes, domains, self)
+  put_company(edit @companies, edit @company_keys_by_domain, name_key(name), company, domains)
 }
 
 internal fn Book.take_companies(edit self, take batch: CompanyBatch) {
@@ -124,10 +85,10 @@ internal fn Book.take_companies(edit self, take batch: CompanyBatch) {
 
 fn Book.check_company(
   self,
-  batch: CompanyBatch,
   name: Str,
   attributes: [(Text, Text)],
   domains: [Text],
+  batch: CompanyBatch = CompanyBatch {},  // the rows above it, if it's in a sheet
 ) -> Company fails Refusal | BadAttribute {
   claim (fails Refusal)
     == (name_key(name).is_empty()
@@ -151,6 +112,17 @@ fn Book.check_company(
   }
 
   Company { name: unicode.trim(name), fit: @rubric.fit(attributes) }
+}
+
+fn put_company(
+  edit companies: Map<Text, Company>,
+  edit company_keys_by_domain: Map<Text, Text>,
+  take key: Text,
+  take company: Company,
+  domains: [Text],
+) {
+  put_domains(edit company_keys_by_domain, domains, key)
+  companies[key] = company
 }
 
 fn put_domains(edit owners: Map<Text, Text>, domains: [Text], company_key: Text) {
@@ -181,6 +153,39 @@ fn put_domains(edit owners: Map<Text, Text>, domains: [Text], company_key: Text)
 // This catches a URL, an address or a list that's given as a domain, which would never match.
 fn is_bare_domain(text: Str) -> Bool {
   not text.is_empty() and not text.bytes.any(byte => byte is '/' | '@' | ',' | ';' | ' ')
+}
+
+// Says that the company is new, with this fit and no activity, and that no other has changed.
+spec fn gained_company(
+  now: Map<Text, Company>,
+  before: Map<Text, Company>,
+  name: Str,
+  fit: Fit,
+) -> Bool {
+  not before.has(name_key(name))
+    and now.get(name_key(name)) is some(added)
+    and added.name == unicode.trim(name)
+    and added.fit == fit
+    and added.deeds_by_address.is_empty()
+    and every other: Text {
+      other == name_key(name) or now.get(other) == before.get(other)
+    }
+}
+
+// Says that the company has got its own domains, and has taken none from another.
+spec fn gained_domains(
+  now: Map<Text, Text>,
+  before: Map<Text, Text>,
+  domains: [Text],
+  name: Str,
+) -> Bool {
+  every key: Text {
+    if domains.any(domain => name_key(domain) == key) {
+      before.get(key) is none and now.get(key) == name_key(name)
+    } else {
+      now.get(key) == before.get(key)
+    }
+  }
 }
 
 // Says that the two books list the same companies, with the same names and fits.

@@ -1,7 +1,8 @@
 // Takes in contacts.
 part of book
 
-type Contact { company_key: Text, role: Text? }
+// `spelling` is the first by Unicode's character numbers among the contact's rows.
+type Contact { company_key: Text, role: Text?, spelling: Text }
 
 // If the company is blank, it's the one that the contact has already, or else their domain's. A
 // blank role is unknown, and earns no bonus. Adding the same contact again can only change how
@@ -32,31 +33,18 @@ pub fn Book.add_contact(edit self, email: Str, company: Str, role: Str = "") fai
       and owner == added.company_key
   }
 
-  // Nobody is moved to another company or role, and nobody else is added.
-  claim every key: Address {
-    before = (old @contacts).get(key)
-    @contacts.get(key) == before or (key == address_of(email) and before is none)
-  }
+  claim moved_nobody(@contacts, old @contacts, address_of(email))
 
   // No activity is lost, doubled or given to another person.
   claim every address: Address { @deeds_of(address) == (old self).deeds_of(address) }
   claim @has_companies_of(old self)
-  claim identical(self, Book {
-    ..old self,
-    contacts: @contacts,
-    companies: @companies,
-    contact_spellings: @contact_spellings,
-  })
+  claim identical(self, Book { ..old self, contacts: @contacts, companies: @companies })
 
-  given = Email.new(email)
-  @keep_contact(given.address, @check_contact(ContactBatch {}, given, company, role))
-  @contact_spellings.add(given.address, given.spelling)
+  (address, contact) = @check_contact(email, company, role)
+  @keep_contact(address, contact)
 }
 
-internal type ContactBatch {
-  contacts: Map<Address, Contact> = Map(),
-  spellings: Spellings = Spellings.new(),
-}
+internal type ContactBatch { contacts: Map<Address, Contact> = Map() }
 
 internal fn ContactBatch.new() -> ContactBatch { ContactBatch {} }
 
@@ -68,22 +56,14 @@ internal fn ContactBatch.add(edit self, book: Book, email: Str, company: Str, ro
     fails Refusal {
   claim if (old self).fits(book) { @fits(book) }
   claim if fails { identical(self, old self) }
-
-  // It has the contact that was checked, and nobody is moved to another company or role.
+  claim moved_nobody(@contacts, old @contacts, address_of(email))
   claim if succeeds {
-    book.check_contact(old self, Email.new(email), company, role) returns checked
-      and @contacts.get(address_of(email)) == checked
+    book.check_contact(email, company, role, old self) returns checked
+      and @contacts.get(address_of(email)) == checked.1
   }
 
-  claim every key: Address {
-    before = (old @contacts).get(key)
-    @contacts.get(key) == before or (key == address_of(email) and before is none)
-  }
-
-  given = Email.new(email)
-  contact = book.check_contact(self, given, company, role)
-  @spellings.add(given.address, given.spelling)
-  @contacts[given.address] = contact
+  (address, contact) = book.check_contact(email, company, role, self)
+  @contacts[address] = contact
 }
 
 internal fn Book.take_contacts(edit self, take batch: ContactBatch) {
@@ -92,46 +72,62 @@ internal fn Book.take_contacts(edit self, take batch: ContactBatch) {
   claim has_both(@contacts, old @contacts, old batch.contacts)
   claim every address: Address { @deeds_of(address) == (old self).deeds_of(address) }
   claim @has_companies_of(old self)
-  claim identical(self, Book {
-    ..old self,
-    contacts: @contacts,
-    companies: @companies,
-    contact_spellings: @contact_spellings,
-  })
+  claim identical(self, Book { ..old self, contacts: @contacts, companies: @companies })
 
   for address, contact in batch.contacts { @keep_contact(address, contact) }
-  @contact_spellings.add_all(take batch.spellings)
 }
 
-fn Book.check_contact(self, batch: ContactBatch, email: Email, company: Str, role: Str) -> Contact
-    fails Refusal {
-  refuse_unless_bare(email)
-  known = batch.contacts.get(email.address) else @contacts.get(email.address)
+// Returns the contact and their address.
+fn Book.check_contact(
+  self,
+  email: Str,
+  company: Str,
+  role: Str,
+  batch: ContactBatch = ContactBatch {},  // the rows above it, if it's in a sheet
+) -> (Address, Contact) fails Refusal {
+  spec before = batch.contacts.get(address_of(email)) else @contacts.get(address_of(email))
+
+  claim if succeeds {
+    result.1.spelling
+      == if before is some(first) and first.spelling < spelling_of(email) {
+        first.spelling
+      } else {
+        spelling_of(email)
+      }
+  }
+
+  given = Email.new(email)
+  refuse_unless_bare(given)
+  known = batch.contacts.get(given.address) else @contacts.get(given.address)
   var company_key = name_key(company)
   if company_key.is_empty() {
     company_key = if known is some(earlier) {
       earlier.company_key
     } else {
-      @find_owner(email.address) else fail Refusal.unmatched(email.written)
+      @find_owner(given.address) else fail Refusal.unmatched(email)
     }
   }
 
   if not @companies.has(company_key) { fail Refusal.unknown_company(company) }
   role_key = name_key(role)
-  contact = Contact { company_key, role: if role_key.is_empty() { none } else { role_key } }
-  if known is some(earlier) and earlier != contact {
-    fail Refusal.conflicting_contact(email.written)
+  var contact = Contact {
+    company_key,
+    role: if role_key.is_empty() { none } else { role_key },
+    spelling: given.spelling,
   }
 
-  contact
+  if known is some(earlier) {
+    if earlier.company_key != contact.company_key or earlier.role != contact.role {
+      fail Refusal.conflicting_contact(email)
+    }
+
+    if earlier.spelling < contact.spelling { contact.spelling = earlier.spelling }
+  }
+
+  (given.address, contact)
 }
 
-// Says that a contact's company is listed, and that they're new or as the book has them.
-spec fn Book.admits(self, address: Address, contact: Contact) -> Bool {
-  @companies.has(contact.company_key)
-    and (@contacts.get(address) is not some(known) or known == contact)
-}
-
+// This is the only way that a contact gets into a Book. Their activity goes with them.
 fn Book.keep_contact(edit self, address: Address, contact: Contact) {
   proved require @admits(address, contact)
 
@@ -150,6 +146,35 @@ fn Book.keep_contact(edit self, address: Address, contact: Contact) {
       @companies[contact.company_key].deeds_by_address[address] = deeds
     }
   }
+}
+
+// Returns the spelling to keep from a row of activity or outreach. A contact's would never be
+// shown, since their own rows come first.
+fn Book.spelling_to_keep(self, address: Address, take spelling: Text) -> Text? {
+  if @contacts.has(address) { none } else { spelling }
+}
+
+// Says that a contact's company is listed, and that they're new or have the job that the book has.
+spec fn Book.admits(self, address: Address, contact: Contact) -> Bool {
+  @companies.has(contact.company_key)
+    and address.is_spelled(contact.spelling)
+    and (@contacts.get(address) is not some(known) or has_same_job(known, contact))
+}
+
+// Says that nobody is moved to another company or role, and that only this address is added or
+// respelled.
+spec fn moved_nobody(
+  now: Map<Address, Contact>,
+  before: Map<Address, Contact>,
+  address: Address,
+) -> Bool {
+  (every other: Address { other == address or now.get(other) == before.get(other) })
+    and (before.get(address) is not some(known)
+      or (now.get(address) is some(kept) and has_same_job(known, kept)))
+}
+
+spec fn has_same_job(a: Contact, b: Contact) -> Bool {
+  a.company_key == b.company_key and a.role == b.role
 }
 
 spec fn Book.role_of(self, address: Address) -> Text? {

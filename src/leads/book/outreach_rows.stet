@@ -40,10 +40,8 @@ pub fn Book.record_outreach(edit self, date: Date, email: Str, outcome: Str, unt
 
   claim identical(self, Book { ..old self, outreach: @outreach, other_spellings: @other_spellings })
 
-  given = Email.new(email)
-  checked = @check_outreach(date, given, outcome, until)
-  if not @contacts.has(given.address) { @other_spellings.add(given.address, given.spelling) }
-  @outreach.push(Row { address: given.address, day: date.day_number(), outcome: checked })
+  checked = @check_outreach(date, email, outcome, until)
+  put_outreach(edit @outreach, edit @other_spellings, checked)
 }
 
 // No outreach row is refused because of another.
@@ -61,16 +59,12 @@ internal fn OutreachBatch.add(
 ) fails Refusal {
   claim if fails { identical(self, old self) }
   claim if succeeds {
-    book.check_outreach(date, Email.new(email), outcome, until) returns checked
-      and @rows
-        == old @rows
-          + [Row { address: address_of(email), day: date.day_number(), outcome: checked }]
+    book.check_outreach(date, email, outcome, until) returns added
+      and @rows == old @rows + [added.row]
   }
 
-  given = Email.new(email)
-  checked = book.check_outreach(date, given, outcome, until)
-  if not book.contacts.has(given.address) { @spellings.add(given.address, given.spelling) }
-  @rows.push(Row { address: given.address, day: date.day_number(), outcome: checked })
+  checked = book.check_outreach(date, email, outcome, until)
+  put_outreach(edit @rows, edit @spellings, checked)
 }
 
 internal fn Book.take_outreach(edit self, take batch: OutreachBatch) {
@@ -81,12 +75,24 @@ internal fn Book.take_outreach(edit self, take batch: OutreachBatch) {
   @other_spellings.add_all(take batch.spellings)
 }
 
-fn Book.check_outreach(self, date: Date, email: Email, outcome: Str, until: Date?) -> Outcome
+type CheckedOutreach { row: Row, spelling: Text? }
+  claim @spelling is not some(kept) or @row.address.is_spelled(kept)
+
+fn Book.check_outreach(self, date: Date, email: Str, outcome: Str, until: Date?) -> CheckedOutreach
     fails Refusal {
   known_outcome = @outcome_of(outcome, date, until)
-  refuse_unless_bare(email)
-  if @find_owner(email.address) is none { fail Refusal.unmatched(email.written) }
-  known_outcome
+  given = Email.new(email)
+  refuse_unless_bare(given)
+  row = Row { address: given.address, day: date.day_number(), outcome: known_outcome }
+  if @find_owner(row.address) is none { fail Refusal.unmatched(email) }
+  spelling = @spelling_to_keep(row.address, given.spelling)
+  CheckedOutreach { row, spelling }
+}
+
+fn put_outreach(edit rows: List<Row>, edit spellings: Spellings, take checked: CheckedOutreach) {
+  CheckedOutreach { row, spelling } = take checked
+  if take spelling is some(kept) { spellings.add(row.address, kept) }
+  rows.push(row)
 }
 
 fn Book.outcome_of(self, name: Str, date: Date, until: Date?) -> Outcome fails Refusal {
