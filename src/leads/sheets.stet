@@ -125,15 +125,9 @@ pub fn add_outreach(edit book: Book, text: Str, unmatched: Unmatched = :refuse) 
 
   claim if succeeds and unmatched == :refuse { result.is_empty() }
 
-  var sheet = Sheet.new(text, ["date", "email", "outcome"]), skipped = List<BadRow>()
-  var batch = OutreachBatch.new()
-  most_cells = sheet.names.size
-  fewest_cells = if sheet.names.last() == "until" { most_cells - 1 } else { most_cells }
-  while next_row(edit sheet, allows_any_length: true) {
-    if not (fewest_cells <= sheet.rows.row.size <= most_cells) {
-      fail csv.ParseError { line: sheet.rows.line, kind: :wrong_cell_count }
-    }
-
+  var sheet = Sheet.new(text, ["date", "email", "outcome"], optional_last_column: "until")
+  var batch = OutreachBatch.new(), skipped = List<BadRow>()
+  while next_row(edit sheet) {
     date = parse_date(sheet.cell("date"), sheet.rows.line)
     email = sheet.cell("email")
     outcome = sheet.cell("outcome")
@@ -155,9 +149,9 @@ pub fn add_outreach(edit book: Book, text: Str, unmatched: Unmatched = :refuse) 
 
 // The reader isn't told the columns' names, or it would refuse a row for its length before we could
 // see that it's several rows joined.
-type Sheet { names: List<Text>, rows: csv.Reader }
+type Sheet { names: List<Text>, rows: csv.Reader, optional_last_column: Str? }
 
-fn Sheet.new(text: Str, needed_columns: [Str]) -> Sheet {
+fn Sheet.new(text: Str, needed_columns: [Str], optional_last_column: Str? = none) -> Sheet {
   var rows = csv.reader(text, ',')
   if rows.next() { refuse_joined_rows(rows) }
 
@@ -169,22 +163,35 @@ fn Sheet.new(text: Str, needed_columns: [Str]) -> Sheet {
     }
   }
 
-  Sheet { names: header.names, rows }
+  Sheet { names: header.names, rows, optional_last_column }
 }
 
-// Passes over rows of empty cells, which a spreadsheet writes for rows that were cleared.
-fn next_row(edit sheet: Sheet, allows_any_length: Bool = false) -> Bool {
+// Moves to the next row that isn't cleared, and returns false if there's none.
+fn next_row(edit sheet: Sheet) -> Bool {
   while sheet.rows.next() {
     refuse_joined_rows(sheet.rows)
-    if sheet.rows.row.size != sheet.names.size and not allows_any_length {
+    if not sheet.takes_row_length() {
       fail csv.ParseError { line: sheet.rows.line, kind: :wrong_cell_count }
     }
 
-    if not sheet.rows.row.all(text => text.is_blank()) { return true }
+    if not sheet.is_row_cleared() { return true }
   }
 
   false
 }
+
+// Every sheet takes a row that's as long as its header. One with an optional last column also takes
+// a row that leaves that cell off, if the column is there and is last, and a cleared row of any
+// length.
+fn Sheet.takes_row_length(self) -> Bool {
+  length = @rows.row.size
+  if length == @names.size { return true }
+  optional = @optional_last_column else return false
+  (length == @names.size - 1 and @names.last() == optional) or @is_row_cleared()
+}
+
+// A spreadsheet writes a row of empty cells for one that was cleared.
+fn Sheet.is_row_cleared(self) -> Bool { @rows.row.all(text => text.is_blank()) }
 
 // Two lone quotes, typed as ditto marks, make one cell of all that's between them. It starts with
 // the comma after the first, or ends with the comma before the second.
