@@ -3,7 +3,7 @@ import json { Json }
 import time { DayNumber }
 import ./address { Address }
 import ./interest { Event }
-import ./outreach { Row, has_opted_out, is_in_force }
+import ./outreach { Row, has_opted_out, is_live }
 import ./playbook { Playbook }
 
 // Why a company is on the call list.
@@ -42,11 +42,11 @@ pub spec fn why_listed(
 }
 
 spec fn is_due(row: Row, rows: [Row], today: DayNumber) -> Bool {
-  is_in_force(row, rows, today) and row.outcome is :call_back(until) and until <= today
+  is_live(row, rows, today) and row.outcome is :call_back(until) and until <= today
 }
 
 spec fn is_resting_call(row: Row, rows: [Row], today: DayNumber) -> Bool {
-  is_in_force(row, rows, today) and match row.outcome {
+  is_live(row, rows, today) and match row.outcome {
     :rest(days) => today - row.day < days
     :call_back(until) => today < until
     :customer | :opt_out => false
@@ -107,19 +107,18 @@ pub fn pick(
   known.pick(playbook, is_cold, today)
 }
 
-pub data Hold { why: WhyHeld, back_on: DayNumber? }
-
-// This is for a company that isn't cold until `cold_day`. Returns none if it's up for a call.
+// Returns why a company is held and the day that it's back on, or none if it's up for a call. This
+// is for a company that isn't cold until `cold_day`.
 pub fn hold(
   playbook: Playbook,
   people: [Person],
   rows: [Row],
   cold_day: DayNumber,
   today: DayNumber,
-) -> Hold? {
+) -> (WhyHeld, DayNumber?)? {
   claim (result is none) == (why_listed(playbook, people, rows, false, today) is not none)
-  claim if result is some(held) {
-    comes_back_on(held.back_on, playbook, people, rows, cold_day, today)
+  claim if result is some((_, back_on)) {
+    comes_back_on(back_on, playbook, people, rows, cold_day, today)
   }
 
   known = Account.known_on(people, rows, today)
@@ -136,7 +135,7 @@ pub fn hold(
     }
   }
 
-  Hold { why: known.why_held(today), back_on: known.back_on(playbook, cold_day, today) }
+  (known.why_held(today), known.back_on(playbook, cold_day, today))
 }
 
 // Says that with nothing new, a company is listed on `back_on` and no sooner, or never if that's
@@ -174,7 +173,7 @@ fn Account.known_on(people: [Person], rows: [Row], today: DayNumber) -> Account 
   Account {
     is_customer: rows.any(row => row.day <= today and row.outcome is :customer),
     was_called: rows.any(row => row.day <= today and row.outcome is not :opt_out),
-    rows: outreach.in_force(rows, today),
+    rows: outreach.live_rows(rows, today),
     people: people
       .filter(person => person.is_known_on(today) and not gone.has(person.address))
       .map(person => person.known_on(today)),
@@ -184,9 +183,9 @@ fn Account.known_on(people: [Person], rows: [Row], today: DayNumber) -> Account 
 spec fn Account.is_of(self, people: [Person], rows: [Row], today: DayNumber) -> Bool {
   @is_customer == outreach.is_customer(rows, today)
     and @was_called == rows.any(row => row.day <= today and row.outcome is not :opt_out)
-    and (every row in @rows { rows.has(row) and is_in_force(row, rows, today) })
+    and (every row in @rows { rows.has(row) and is_live(row, rows, today) })
     and (every row in rows {
-      if is_in_force(row, rows, today) { @rows.has(row) }
+      if is_live(row, rows, today) { @rows.has(row) }
     })
     and (every known in @people {
       any person in people {

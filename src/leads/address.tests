@@ -52,8 +52,8 @@ fn should_accept(before: [Piece], after: [Piece]) -> Bool {
     and after[last].place == :anywhere
 }
 
-// Expects each of the three calls to accept the address if it should, and otherwise to refuse it in
-// such a way that only the activity can be skipped.
+// Expects each of the three methods to accept the address if it should, and otherwise to refuse it
+// in such a way that only the activity can be skipped.
 fn expect_right_answers(before: [Piece], after: [Piece]) {
   email = "{text_of(before)}@{text_of(after)}"
   var book = fir_book()
@@ -110,7 +110,7 @@ fn day_of(is_to_come: Bool) -> Date {
 
 const due = Date { year: 2028, month: 2, day: 1 }
 
-// Gives each mention by its own call.
+// Gives each mention by itself.
 fn give_singly(edit book: Book, mentions: [Mention]) {
   for Mention { way, source } in mentions {
     match source {

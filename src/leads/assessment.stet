@@ -58,7 +58,9 @@ pub fn assess(playbook: Playbook, fit: Int, events: [Event], today: Date) -> Ass
   claim if succeeds {
     every event in events {
       every band in playbook.bands {
-        if is_in_force(event, band, playbook, today) { result.interest >= band.min_score }
+        if is_fast_track_in_force(event, band, playbook, today) {
+          result.interest >= band.min_score
+        }
       }
     }
   }
@@ -68,7 +70,7 @@ pub fn assess(playbook: Playbook, fit: Int, events: [Event], today: Date) -> Ass
   claim if succeeds and result.contributions.any(part => part.reason is :fast_track) {
     any event in events {
       any band in playbook.bands {
-        is_in_force(event, band, playbook, today) and result.interest == band.min_score
+        is_fast_track_in_force(event, band, playbook, today) and result.interest == band.min_score
       }
     }
   }
@@ -82,7 +84,7 @@ pub fn assess(playbook: Playbook, fit: Int, events: [Event], today: Date) -> Ass
   assess_signals(playbook.bands, signals_known_on(playbook, events, day), fit, day)
 }
 
-spec fn is_in_force(event: Event, band: Band, playbook: Playbook, today: Date) -> Bool {
+spec fn is_fast_track_in_force(event: Event, band: Band, playbook: Playbook, today: Date) -> Bool {
   event.day <= today.day_number() and event.fast_tracks_to(band, playbook, today.day_number())
 }
 

@@ -43,7 +43,7 @@ type Spelling = plain | shouted
 data Address { user: User, domain: Domain }
 data Deed { address: Address, kind: Kind, is_tomorrow: Bool, id: Id? }
 
-type Call = company(Firm, Domain?) | contact(Address, Firm?, Role?) | activity(Deed)
+type Input = company(Firm, Domain?) | contact(Address, Firm?, Role?) | activity(Deed)
 
 fn Spelling.padded(self, text: Str) -> Text {
   if self == :shouted { " {text} " } else { text }
@@ -75,8 +75,8 @@ fn empty_book() -> Book {
 }
 
 // Returns "ok", "repeat" or the name of the refusal.
-fn make_call(edit book: Book, call: Call, spelling: Spelling) -> Text {
-  match call {
+fn give(edit book: Book, input: Input, spelling: Spelling) -> Text {
+  match input {
     :company(firm, domain) => {
       domains = [domain].filter_map(given => given.map(each => spelling.typed(each.text)))
       book.add_company(spelling.typed(firm.name), [("id", firm.name)], domains)
@@ -118,8 +118,8 @@ fn Model.credit(self, deed: Deed) -> Credit? {
   Credit { firm, role: member?.role, deed }
 }
 
-fn Model.make_call(edit self, call: Call) -> Text {
-  match call {
+fn Model.give(edit self, input: Input) -> Text {
+  match input {
     :company(firm, domain) => {
       if @listed.any(each => each.firm == firm) { return "repeated_company" }
       if domain is some(given) and @owner(given) is not none { return "shared_domain" }
@@ -170,14 +170,16 @@ fn standings(book: Book) -> List<(Text, Int, Int, Int)> {
   })
 }
 
-test "each activity counts toward its own company, or is refused" (calls: List<(Call, Spelling)>) {
+test "each activity counts toward its own company, or is refused" (
+  inputs: List<(Input, Spelling)>,
+) {
   var book = empty_book(), model = Model {}, answers = List<Text>()
 
-  // Two generated calls are seldom the same, so each is made again.
-  for (call, spelling) in calls + calls.map(((again, _)) => (again, Spelling.plain)) {
-    answer = model.make_call(call)
+  // Two generated inputs are seldom the same, so each is given again.
+  for (input, spelling) in inputs + inputs.map(((again, _)) => (again, Spelling.plain)) {
+    answer = model.give(input)
     answers.push(answer)
-    expect make_call(edit book, call, spelling) == answer
+    expect give(edit book, input, spelling) == answer
     expect book.repeat_count == answers.count(each => each == "repeat")
     expect standings(book) == model.standings()
     expect book.count_after(today) == model.deeds.count(deed => deed.is_tomorrow)
@@ -196,17 +198,17 @@ fn book_of_firms() -> Book {
   book
 }
 
-test "the leads are the same whenever each contact is added" (calls: List<(Call, Spelling)>) {
-  var book = book_of_firms(), accepted = List<Call>()
-  for (call, spelling) in calls {
-    if make_call(edit book, call, spelling) == "ok" { accepted.push(call) }
+test "the leads are the same whenever each contact is added" (inputs: List<(Input, Spelling)>) {
+  var book = book_of_firms(), accepted = List<Input>()
+  for (input, spelling) in inputs {
+    if give(edit book, input, spelling) == "ok" { accepted.push(input) }
   }
 
-  contacts = accepted.filter(call => call is :contact(_, _, _))
-  activity = accepted.filter(call => call is :activity(_))
+  contacts = accepted.filter(input => input is :contact(_, _, _))
+  activity = accepted.filter(input => input is :activity(_))
   for order in [contacts + activity, activity + contacts] {
     var reordered = book_of_firms()
-    for call in order { expect make_call(edit reordered, call, :plain) == "ok" }
+    for input in order { expect give(edit reordered, input, :plain) == "ok" }
     for day in [today, Date { ..today, day: 7 }] { expect reordered.rank(day) == book.rank(day) }
   }
 }

@@ -13,10 +13,11 @@ pub type Source =
   | roles(List<Text>)  // the roles that showed interest, from the most recent, and then by name
 
 // The days on which a company earned one reward, from the newest.
-pub data Signal { source: Source, reward: Reward, days: List<DayNumber>, floor: Floor? = none }
+pub data Signal { source: Source, reward: Reward, days: List<DayNumber>, target: Target? = none }
 
-// What a fast track does: interest is at least `points` until the newest day is `days` old.
-pub data Floor { points: Points, days: FastTrackDays }
+// An action's fast track, with its band's start looked up. Interest is at least `points` until the
+// signal's newest day is `days` old.
+pub data Target { points: Points, days: FastTrackDays }
 
 // Returns a signal for each action that was taken, in the playbook's order, and one for the roles.
 pub fn signals_of(playbook: Playbook, events: [Event]) -> List<Signal> {
@@ -33,9 +34,9 @@ pub fn signals_of(playbook: Playbook, events: [Event]) -> List<Signal> {
     }
   }
 
-  // Only an action's fast track gives a signal a floor.
+  // Only an action's fast track gives a signal a target.
   claim every signal in result {
-    signal.floor is none or any position in 0..playbook.actions.size {
+    signal.target is none or any position in 0..playbook.actions.size {
       is_signal_of(signal, playbook, events, position)
     }
   }
@@ -72,8 +73,8 @@ pub fn signals_of(playbook: Playbook, events: [Event]) -> List<Signal> {
       every earlier in 0..later { days[earlier] >= days[later] }
     }
 
-    floor = floor_of(action, playbook)
-    signals.push(Signal { source: :action(action.name), reward: action.reward, days, floor })
+    target = target_of(action, playbook)
+    signals.push(Signal { source: :action(action.name), reward: action.reward, days, target })
     prove has_days_of(signals[signals.size - 1], events, position)
     prove is_signal_of(signals[signals.size - 1], playbook, events, position)
   }
@@ -82,12 +83,12 @@ pub fn signals_of(playbook: Playbook, events: [Event]) -> List<Signal> {
   signals
 }
 
-fn floor_of(action: Action, playbook: Playbook) -> Floor? {
-  claim is_floor_of(result, action, playbook)
+fn target_of(action: Action, playbook: Playbook) -> Target? {
+  claim is_target_of(result, action, playbook)
 
   track = try action.fast_track
   points = start_of(playbook.bands, track.band) else panic("a fast track's band is listed")
-  Floor { points, days: track.days }
+  Target { points, days: track.days }
 }
 
 // What tells one source from another: an action's name, or none for the roles.
@@ -97,13 +98,13 @@ pub spec fn Source.key(self) -> Text? {
 
 spec fn is_signal_of(signal: Signal, playbook: Playbook, events: [Event], position: Int) -> Bool {
   playbook.actions.get(position) is some(action)
-    and is_floor_of(signal.floor, action, playbook)
+    and is_target_of(signal.target, action, playbook)
     and has_days_of(signal, events, position)
 }
 
-spec fn is_floor_of(floor: Floor?, action: Action, playbook: Playbook) -> Bool {
-  track = action.fast_track else return floor is none
-  floor is some(given)
+spec fn is_target_of(target: Target?, action: Action, playbook: Playbook) -> Bool {
+  track = action.fast_track else return target is none
+  target is some(given)
     and given.days == track.days
     and start_of(playbook.bands, track.band) == given.points
 }
@@ -132,7 +133,7 @@ pub spec fn is_by_playbook(signal: Signal, playbook: Playbook) -> Bool {
 // So the bonus fades as soon as only one role is still engaged.
 fn role_signal(playbook: Playbook, newest_first: [Event]) -> Signal? {
   claim if result is some(signal) {
-    signal.source is :roles(_) and playbook.extra_roles == signal.reward and signal.floor is none
+    signal.source is :roles(_) and playbook.extra_roles == signal.reward and signal.target is none
   }
 
   reward = try playbook.extra_roles
@@ -174,22 +175,22 @@ pub spec fn exact_earned(signals: [Signal], day: DayNumber) -> Int {
 
 // The points that a company has on `day`, before its fit is considered.
 pub spec fn exact_interest(signals: [Signal], day: DayNumber) -> Int {
-  max(exact_earned(signals, day), highest_floor(signals, day))
+  max(exact_earned(signals, day), highest_target(signals, day))
 }
 
 // Returns the points that this signal's fast track assures on `day`, or 0 if none is in force.
-fn Signal.floor_on(self, day: DayNumber) -> Points {
-  floor = @floor else return 0
-  if @days.first() is some(newest) and day - newest < floor.days { floor.points } else { 0 }
+fn Signal.target_on(self, day: DayNumber) -> Points {
+  target = @target else return 0
+  if @days.first() is some(newest) and day - newest < target.days { target.points } else { 0 }
 }
 
 // Fast tracks don't add up, so only the highest counts.
-fn highest_floor(signals: [Signal], day: DayNumber) -> Points {
-  claim every signal in signals { signal.floor_on(day) <= result }
-  claim result == 0 or any signal in signals { signal.floor_on(day) == result }
+fn highest_target(signals: [Signal], day: DayNumber) -> Points {
+  claim every signal in signals { signal.target_on(day) <= result }
+  claim result == 0 or any signal in signals { signal.target_on(day) == result }
 
   var highest: Points = 0
-  for signal in signals { highest = max(highest, signal.floor_on(day)) }
+  for signal in signals { highest = max(highest, signal.target_on(day)) }
   highest
 }
 
@@ -212,7 +213,7 @@ fn earned_on(signals: [Signal], day: DayNumber) -> Int {
 pub fn interest_on(signals: [Signal], day: DayNumber) -> Int {
   claim result == exact_interest(signals, day) and result >= 0
 
-  max(earned_on(signals, day), highest_floor(signals, day))
+  max(earned_on(signals, day), highest_target(signals, day))
 }
 
 // Says that an event's action has a fast track to this band, whose days haven't run out by `day`.
@@ -269,13 +270,13 @@ spec fn follows_its_fast_track(
   (every event in events {
     every band in playbook.bands {
       if event.action == position and event.fast_tracks_to(band, playbook, day) {
-        signal.floor_on(day) == band.min_score
+        signal.target_on(day) == band.min_score
       }
     }
   })
-    and (signal.floor_on(day) == 0 or any event in events {
+    and (signal.target_on(day) == 0 or any event in events {
       any band in playbook.bands {
-        event.fast_tracks_to(band, playbook, day) and signal.floor_on(day) == band.min_score
+        event.fast_tracks_to(band, playbook, day) and signal.target_on(day) == band.min_score
       }
     })
 }

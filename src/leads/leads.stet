@@ -57,7 +57,7 @@ pub type Why = account.Why
 pub type Held = book.Held
 pub type WhyHeld = account.WhyHeld
 
-// How a call can fail.
+// Why a function can fail.
 pub type BadPlaybook = playbook.BadPlaybook
 pub type BadAttribute = profile.BadAttribute
 pub type Refusal = refusal.Refusal

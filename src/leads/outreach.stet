@@ -58,7 +58,7 @@ pub spec fn is_customer(rows: [Row], today: DayNumber) -> Bool {
 
 // Says that a row is a rest, or a call back that hasn't lapsed. One lapses once its address has a
 // later row or opts out.
-pub spec fn is_in_force(row: Row, rows: [Row], today: DayNumber) -> Bool {
+pub spec fn is_live(row: Row, rows: [Row], today: DayNumber) -> Bool {
   row.day <= today and match row.outcome {
     :rest(_) => true
     :call_back(_) => not has_opted_out(row.address, rows) and not any other in rows {
@@ -75,10 +75,11 @@ pub fn opted_out(rows: [Row]) -> Set<Address> {
   Set.of(rows.filter(row => row.outcome is :opt_out).map(row => row.address))
 }
 
-pub fn in_force(rows: [Row], today: DayNumber) -> List<Row> {
-  claim every row in result { rows.has(row) and is_in_force(row, rows, today) }
+// Returns the rests, and the call backs that haven't lapsed.
+pub fn live_rows(rows: [Row], today: DayNumber) -> List<Row> {
+  claim every row in result { rows.has(row) and is_live(row, rows, today) }
   claim every row in rows {
-    if is_in_force(row, rows, today) { result.has(row) }
+    if is_live(row, rows, today) { result.has(row) }
   }
 
   gone = opted_out(rows)

@@ -67,7 +67,7 @@ pub fn Playbook.find_action(self, name: Str) -> Size? {
   @actions.find_where(action => unicode.name_key(action.name) == key)
 }
 
-// Returns each action's position by its `name_key`, for a caller with many names to find.
+// Returns each action's position by its `name_key`, so that many names can be found quickly.
 internal fn Playbook.action_positions(self) -> Map<Text, Size> {
   claim @is_indexed_by(result)
 

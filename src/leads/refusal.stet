@@ -1,7 +1,7 @@
 // Why a Book refuses what it's given, and how that's worded.
 import ./address { Email }
 
-// A call that's refused leaves the book as it was.
+// Whatever is refused leaves the Book as it was.
 pub type Refusal =
   | blank_company
   | repeated_company(Text)

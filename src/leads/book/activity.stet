@@ -10,7 +10,7 @@ pub type Recorded = added | repeat
 
 // Credits an action to the contact's company. Someone who isn't a contact is matched by their
 // domain, with no role, until they become one. Activity may be recorded in any order.
-// However often one with an `id` is given, it counts once. With a blank id, every call counts.
+// However often one with an `id` is given, it counts once. With a blank id, it counts each time.
 pub fn Book.record(
   edit self,
   date: Date,

@@ -137,14 +137,14 @@ fn Book.held_of(self, lead: Lead, directory: Directory, today: Date) -> Held? {
 
   cold_day = (try lead.assessment.decline).cold_on.day_number()
   key = name_key(lead.company)
-  hold = try account.hold(
+  (why, back_on) = try account.hold(
     @playbook,
     @people_of(key, directory),
     directory.rows_of(key),
     cold_day,
     today.day_number(),
   )
-  Held { lead, why: hold.why, back_on: hold.back_on.map(day => Date.from_day_number(day)) }
+  Held { lead, why, back_on: back_on.map(day => Date.from_day_number(day)) }
 }
 
 fn Book.people_of(self, key: Text, directory: Directory) -> List<Person> {

@@ -1,7 +1,7 @@
 // Proves that the days which a Book predicts come true. Nothing here runs.
 part of book
 
-// This is the forecast as a caller meets it. `before` and `after` are one company's leads from
+// This is the forecast as a user meets it. `before` and `after` are one company's leads from
 // `lead` or `rank`, and none of its activity is dated between their days.
 pub proof fn a_leads_forecast_comes_true(
   book: Book,
@@ -36,7 +36,7 @@ pub proof fn a_leads_forecast_comes_true(
   }
 }
 
-// This is the day of return as a caller meets it. `hold` is from `held(today)` and `lead` is the
+// This is the day of return as a user meets it. `hold` is from `held(today)` and `lead` is the
 // same company's from `rank(later)`, with nothing dated between the two days. By the claims of
 // `calls`, it's on that day's list just if `why_listed` gives a reason.
 pub proof fn a_held_company_comes_back(

@@ -140,7 +140,7 @@ spec fn Book.is_lead_on(self, today: Date, lead: Lead) -> Bool {
   @companies.get(name_key(lead.company)) is some(company) and @is_lead_of(company, today, lead)
 }
 
-// The `if` alone would also be true of a call of `assess` that doesn't return.
+// The `if` alone would also be true if `assess` didn't return.
 spec fn Book.is_lead_of(self, company: Company, today: Date, lead: Lead) -> Bool {
   events = @events_of(company)
   lead.company == company.name
