@@ -265,6 +265,19 @@ proof fn an_account_follows_the_rule(
 
   claim known.exact_why(playbook, is_cold, later)
     == why_listed(playbook, people, rows, is_cold, later)
+
+  // The two agree on each of the rule's questions.
+  prove every row in rows { is_live(row, rows, later) == is_live(row, rows, today) }
+  prove known.rows.any(row => row.outcome is :call_back(until) and until <= later)
+    == rows.any(row => is_due(row, rows, later))
+  prove every row in rows {
+    is_resting_call(row, rows, later) == (known.rows.has(row) and row.rests_on(later))
+  }
+
+  prove known.rows.any(row => row.rests_on(later)) == is_resting(rows, later)
+  prove known.people.is_empty() == not people.any(person => may_be_named(person, rows, later))
+  prove known.people.any(person => known.is_woken_by(playbook, person, later))
+    == people.any(person => wakes(playbook, person, rows, later))
 }
 
 fn Account.pick(self, playbook: Playbook, is_cold: Bool, day: DayNumber) -> Pick? {

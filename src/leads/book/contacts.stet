@@ -74,7 +74,16 @@ internal fn Book.take_contacts(edit self, take batch: ContactBatch) {
   claim @has_companies_of(old self)
   claim identical(self, Book { ..old self, contacts: @contacts, companies: @companies })
 
-  for address, contact in batch.contacts { @keep_contact(address, contact) }
+  for address, contact in batch.contacts {
+    invariant @has_companies_of(old self)
+    invariant every key: Address {
+      before = (old @contacts).get(key)
+      @contacts.get(key)
+        == if _rest.has(key) { before } else { batch.contacts.get(key) else before }
+    }
+
+    @keep_contact(address, contact)
+  }
 }
 
 // Returns the contact and their address.
