@@ -25,7 +25,15 @@ pub fn Email.new(written: Str) -> Email {
 pub fn Email.is_blank(self) -> Bool { @spelling.is_empty() }
 
 pub fn spelling_of(written: Str) -> Text { unicode.lower(unicode.trim(written)) }
-pub fn address_spelled(spelling: Str) -> Address { Address(name_key(spelling)) }
+
+// Returns the address that a spelling is matched by.
+pub fn address_spelled(spelling: Str) -> Address {
+  claim Str(result) == name_key(spelling)
+
+  Address(name_key(spelling))
+}
+
+// The address of a text as it was written, for claims.
 pub spec fn address_of(written: Str) -> Address { address_spelled(spelling_of(written)) }
 
 // Says that a spelling is bare, and is one of this address's.

@@ -7,9 +7,10 @@
 // A sheet's rows are checked into a batch, which the Book then takes whole. So a sheet that's
 // refused changes nothing, and loading one never copies the Book, however large that is.
 //
-// Each kind of row has one `check_` function, which has all of its rules, and one `put_` function,
-// which stores it in a Book or a batch alike. A contact needs no `put_`, being one entry in a map.
-// A single row skips the batch, since making one for it takes 10 to 20% longer.
+// A row that's given alone skips the batch, since making one for it takes 10 to 20% longer. It
+// still shares a sheet's code. Each kind of row has one `check_` function, with all of its rules. A
+// `put_` function stores it in a Book or a batch alike, except that contacts and deeds have to be
+// placed with their company, and so get into a Book only by a `keep_` method.
 part book/ranking, book/calling, book/predictions, book/owners
 part book/companies, book/contacts, book/activity, book/outreach_rows
 

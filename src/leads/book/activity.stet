@@ -79,14 +79,8 @@ pub fn Book.record(
     return :repeat
   }
 
-  company_key = @find_owner(checked.activity.address) else panic("the address was checked")
-  edit company = @companies.get(company_key) else panic("a contact's company is listed")
-  put_activity(
-    edit company.deeds_by_address,
-    edit @activities_by_id,
-    edit @other_spellings,
-    checked,
-  )
+  @keep_deeds(checked.activity.address, [checked.activity.deed])
+  put_id_and_spelling(edit @activities_by_id, edit @other_spellings, checked)
   :added
 }
 
@@ -125,6 +119,7 @@ internal fn ActivityBatch.add(
 
   claim if (old self).fits(book) { @fits(book) }
   claim if fails { identical(self, old self) }
+  claim if succeeds { book.playbook.find_action(action_name) is not none }
   claim if succeeds and is_repeat {
     @repeat_count == old @repeat_count + 1
       and identical(self, ActivityBatch { ..old self, repeat_count: @repeat_count })
@@ -150,7 +145,8 @@ internal fn ActivityBatch.add(
     return
   }
 
-  put_activity(edit @deeds_by_address, edit @activities_by_id, edit @spellings, checked)
+  @deeds_by_address.get_or_insert(checked.activity.address, []).push(checked.activity.deed)
+  put_id_and_spelling(edit @activities_by_id, edit @spellings, checked)
 }
 
 internal fn Book.take_activity(edit self, take batch: ActivityBatch) {
@@ -229,18 +225,17 @@ fn Book.check_activity(
   CheckedActivity { id: id_key, activity, spelling }
 }
 
-fn put_activity(
-  edit deeds_by_address: Map<Address, List<Deed>>,
+fn put_id_and_spelling(
   edit activities_by_id: Map<Text, Activity>,
   edit spellings: Spellings,
   take checked: CheckedActivity,
 ) {
   CheckedActivity { id, activity, spelling } = take checked
-  deeds_by_address.get_or_insert(activity.address, []).push(activity.deed)
   if take spelling is some(kept) { spellings.add(activity.address, kept) }
   if not id.is_empty() { activities_by_id[id] = activity }
 }
 
+// This is the only way that deeds get into a Book, which keeps them with their company.
 fn Book.keep_deeds(edit self, address: Address, deeds: [Deed]) {
   proved require @owner(address) is not none
 
