@@ -1,16 +1,23 @@
 # Sales Lead Bands
 
-A library, and a small command, that tell a sales team which companies to call first. It combines
-colleagues' activity, lets the points fade, and holds each score under the company's fit. Each
-company gets a band, its strongest reasons, and the days on which it will drop and go cold. Given
-the calls that the team has made, it also says whom to ring today.
+This is a library, with a small command that drives it, that tells a sales team which companies to
+call first.
 
-## The command
+The team describes its ideal customer, and gives points to actions such as asking for a demo. A
+company's *interest* is the points that its people have earned, which fade as the days pass. Its
+*fit* is how well it matches the ideal customer. Its *score* is the lower of the two, so the fit is
+a ceiling and adds no points. The score puts the company in a *band*, such as hot, warm or cold.
+Given the calls that the team has made, the program also says whom to ring today.
+
+Read [Limits](#limits) before you rely on its answers.
+
+## Ranking the companies
+From the top of this project, build the command and run it on the sample data in [demo/](demo):
 
     stet build
     tmp/main rank demo --on 2027-01-06
 
-prints
+It prints every company, in the order to call them:
 
     Company          Band  Score  Fit  Drops on    Cold on     Strongest reasons
     Acme Freight     hot      80  100  2027-01-12  2027-02-27  demo request +40, pricing page +16, 3 roles +12, others +12
@@ -20,20 +27,27 @@ prints
     Dunmore Systems  cold      0  100  -           -
     Rival Inc        cold      0    0  -           -           demo request +40, fit ceiling -40
 
-To see every part of one company's score and fit:
+With no new activity, "Drops on" is the company's first day in any lower band, and "Cold on" is its
+first day in the lowest. A company that's cold already has neither. Equal scores are ranked by fit,
+then by interest, and then by name.
+
+To see every part of one company's score and fit, run this:
 
     tmp/main explain demo "Corner Bakery" --on 2027-01-06
 
-Without `--on`, the day is today in your time zone. `--json` prints the same for another program.
+Without `--on`, the day is today in your time zone. Activity that's dated after the day is left out,
+and standard error says how much. `--json` prints the same answer for another program.
+
 An address that belongs to no company stops the run, unless you pass `--skip-unmatched`, which lists
 each such row on standard error. The exit code is 1 for a mistake in the data, 2 for a bad option or
 a file that can't be read, and 3 if output or a warning was lost.
 
 ## Whom to call today
+The command `calls` takes the same options, and also reads the calls so far from outreach.csv:
 
     tmp/main calls demo --on 2027-01-06
 
-also reads outreach.csv, takes the same options, and prints
+It prints the call list:
 
     Company          Band  Score  Call                 Role         Why        Strongest reasons
     Dunmore Systems  cold      0  dee@dunmore.example  executive    call back
@@ -63,24 +77,27 @@ no ceiling. Ties go to the first address. Call backs come first, from the earlie
 otherwise the order is `rank`'s.
 
 An address is given as you wrote it, but in lower case and without its outer spaces. If you wrote it
-in several ways that match, such as with ß and with ss, it's the first by Unicode's character numbers
-among its contact rows. If it has none, it's the first among its accepted activity and outreach of
-any date, leaving out repeats.
+in several ways that match, such as with ß and with ss, it's the first by Unicode's character
+numbers among its contact rows. If it has none, it's the first among its accepted activity and
+outreach of any date, leaving out repeats.
 
-With `--held`, it shows every other company that isn't cold:
+With `--held`, the command shows every other company that isn't cold:
 
     Company        Band  Score  Why       Back on
     Corner Bakery  cool     25  resting   2027-01-16
     Elm Analytics  cool     10  customer  -
 
-Why is the first that applies of `customer`, `resting` and `nobody to call`. Back on is the first
-day that the company would be listed with no new activity or outreach, or `-` if it never would.
+"Why" is the first that applies of `customer`, `resting` and `nobody to call`. "Back on" is the
+first day that the company would be listed with no new activity or outreach, or `-` if it never
+would.
 
 In JSON, a call has `lead` as `rank` prints it, `email`, `role`, `why`, and for a call back `until`.
 A held company has `lead`, `why` and `back_on`. What the table shows as `-` is left out.
 
-## The folder
-Copy [demo/](demo) to start. The files are UTF-8, and dates look like 2027-01-31.
+## Your own data
+Copy [demo/](demo) to start. It has a playbook and four sheets. The files are UTF-8, and dates look
+like 2027-01-31. Names and addresses match whatever their case and outer spaces, and columns that
+the program doesn't know are ignored.
 
 | File | Columns |
 |-|-|
@@ -95,22 +112,14 @@ with something on each side. It has no space, control or invisible character, an
 with any other address, such as `Bo <bo@fir.example>` or a blank, stops the run, even with
 `--skip-unmatched`. An activity with one is unmatched. The library refuses the same.
 
-**A bare address that doesn't match is another person.** An opt-out for `bo@fir.example` doesn't
-cover `bo+news@fir.example`, `b.lee@fir.example` or `'bo@fir.example`.
-
 A lone `"` in two rows, such as a ditto mark, makes one cell of all that's between them. So in any
 column of the four sheets, a cell of several lines whose very first or last character is a comma
-stops the run, even with `--skip-unmatched`. **Other cells of several lines are read as one cell,**
-so stray quotes that aren't beside a comma in that way, as in `"ditto` and `ditto"` in the last
-column, can still join rows with no warning.
+stops the run, even with `--skip-unmatched`.
 
 If exports may overlap, give each activity an id. A row with the id, date, address and action of an
 accepted one is a repeat, and counts toward nothing. Standard error says how many there were. The
 same id with another date, address or action stops the run, even with `--skip-unmatched`. Ids are
 compared across all companies, without their outer spaces, and their case matters.
-
-**With a blank id or none, every row counts.** Such rows that are pasted twice count twice, with no
-warning.
 
 [playbook.json](demo/playbook.json) has what the team decides:
 
@@ -141,11 +150,56 @@ starts the days afresh, and of several fast tracks in force, the one with the hi
 An action that's worth no points may have one too.
 
 The extra points are one contribution, which comes last among equals, as in `demo request +40, fast
-track +20`. In JSON, its reason is `{"type": "fast_track"}`. **The fit is still the ceiling,** so a
-company whose fit is below the band's start doesn't reach that band.
+track +20`. In JSON, its reason is `{"type": "fast_track"}`. They count as interest, so the fit
+is still the ceiling.
 
 The band matches whatever its case and outer spaces. A playbook is refused if a fast track has an
 unknown band, is under 1 day, lacks either part or is on `extra_roles`.
+
+## Limits
+These could surprise a sales team.
+
+### Who is called
+- **A contact who's moved to another company takes their outreach along,** even a `customer` row.
+  The old company can then be listed as `new`, and the other is held as a customer.
+- **Any later row for a person ends their call back,** even "no answer", and a cold company is then
+  on neither list. A row of the same day doesn't end one, so it can't correct one either. Nor does a
+  colleague's row end one.
+- **A demo request on the day of a call doesn't wake the company,** which may go cold before its
+  rest ends.
+- **A `customer` row with a mistyped later year is left out,** so the company can still be called.
+  The warning gives only a count of such rows.
+- **Two people on the same fast track can tie,** though one has done more. The first address is then
+  named.
+- **A bare address that doesn't match is another person.** An opt-out for `bo@fir.example` doesn't
+  cover `bo+news@fir.example`, `b.lee@fir.example` or `'bo@fir.example`, and one for `İpek@` doesn't
+  cover `ipek@`. An address such as `noreply@fir.example` can be named like any other.
+- **An opt-out that was skipped or refused as unmatched is forgotten.** In the library, it has to be
+  recorded again once its contact is added.
+
+### What is counted
+- **With a blank id or none, every row counts.** Such rows that are pasted twice count twice, with
+  no warning.
+- **"Activity ID" is an unknown column,** so repeats under that header count with no warning. The
+  header has to be `activity_id`, in any case.
+- **A cell with two values meets no criterion for either.** So the industry `Software;Competitor`
+  earns nothing for software, and loses nothing for being a competitor.
+- **Any text counts as a role.** Placeholders such as "n/a" earn the bonus for roles, and "CFO" and
+  "VP Finance" are two roles.
+- **A fast track doesn't always reach its band.** A company whose fit is below the band's start
+  stays at its fit.
+- **Stray quotes can still join rows with no warning,** if they aren't beside a comma, as in
+  `"ditto` and `ditto"` in the last column.
+- **One endless forecast stops the run.** If a company wouldn't go cold by 9999-12-31, then its own
+  lead, the ranking and both lists of `calls` are refused. The message names one such company.
+
+### Speed
+- **Thousands of separate criteria are slow.** With 50,000 companies, a criterion for each of 5,000
+  towns takes 20 seconds or more. One criterion with many words isn't slow, so group the words that
+  earn the same points.
+- Otherwise, ranking 50,000 companies with a million activities takes about 3 seconds and 240 MB, or
+  400 MB with ids and half a million repeats. With 200,000 outreach rows, `calls` takes about 3
+  seconds and 300 MB.
 
 ## The library
 Add it to a Stet program with `stet add PATH/src/leads sales/leads`. It reads no files and no clock.
@@ -164,7 +218,7 @@ Add it to a Stet program with `stet add PATH/src/leads sales/leads`. It reads no
 
 A contact may be added after their activity and outreach. Those then count toward their company,
 with their role, as if they'd been added first. Anything that was refused as unmatched has to be
-recorded again, **even an opt-out**.
+recorded again.
 
 `record` takes an id as an optional last argument, and returns `:added` or `:repeat`.
 `book.repeat_count` is the number of repeats so far, including those read from CSV.
@@ -180,21 +234,16 @@ refused changes nothing, so you can mend it and load it again. Skipping an unmat
 refuse its sheet.
 
 ## What's proved
-These hold for every playbook and all activity and outreach, whenever the library gives an answer.
-They share two gaps:
-- **A person here is one address.** Addresses and names match whatever their case and outer spaces,
-  as Stet's `unicode.name_key` decides. Any other spelling is someone else. So an opt-out for
-  `ann@acme.example` doesn't cover `ann+news@acme.example`. Which addresses count as bare is only
-  tested.
-- **The proofs start from a playbook that's already been read.** That playbook.json's caps, fast
-  tracks and other settings are read correctly is only tested. So are which criteria a company
-  meets, the exact points that it earns, and which actions wake it.
+`stet prove` checks these rules for every playbook and all activity and outreach, whenever the
+library gives an answer. The proofs start from a playbook that's already been read. In them, a
+person is one address, and addresses and names match as Stet's `unicode.name_key` decides. The next
+section says what they leave out.
 
-Of each lead that `rank` or `lead` returns:
+These are true of each lead that `rank` or `lead` returns:
 - It's the assessment of that company's own fit and activity, on the day that was asked for.
 - Its score is never above its fit, and its band is the one that the score falls in.
 - Its contributions add up exactly to its score, and come strongest first. Those that gain points
-  add up to its *interest*, and its score is the lower of its interest and its fit.
+  add up to its interest, and its score is the lower of its interest and its fit.
 - With no new activity, its score never rises. It drops to the predicted band on the predicted day
   and no sooner, and the same goes for the day that it goes cold. Activity that's already recorded
   with a later date counts as new.
@@ -202,10 +251,9 @@ Of each lead that `rank` or `lead` returns:
   cap earns at most that many times its points.
 - While a fast track is in force, the company's interest is at least the start of that band, though
   its fit may hold its score lower. Extra points are listed only then, and bring its interest
-  exactly to the start of the highest such band. That nothing else changes when none is in force is
-  only tested.
+  exactly to the start of the highest such band.
 
-Of a Book:
+These are true of a Book:
 - `rank` lists each company once: by score, then by fit, then by interest, and then by name,
   whatever its case.
 - If `rank` or `lead` fails because a company can't be given a cold day, it names such a company.
@@ -220,65 +268,82 @@ Of a Book:
 - A contact or an outreach row is refused as unmatched only if its address is bare, and belongs to
   no company.
 - A company keeps the name and domains that it was given, and a contact keeps their company and
-  role. Adding one never takes a domain or a contact from another company. Roles are kept in the form
-  that's used to match them: in lower case, and with ß as ss.
+  role. Adding one never takes a domain or a contact from another company. Roles are kept in the
+  form that's used to match them: in lower case, and with ß as ss.
 - An outreach row is refused just if its outcome is unknown, its `until` is wrong, or its address
   isn't bare or belongs to no company. Otherwise it's kept, with its date, address, outcome and
   `until`.
 - A company, a contact, an activity or an outreach row that's refused leaves the Book as it was.
 - `count_after` is the number of activities that are dated after the day.
 
-Of the lists that `calls` and `held` return:
+These are true of the lists that `calls` and `held` return:
 - An address whose opt-out was accepted is never named, whatever the opt-out's date. A company with
   a `customer` row up to the day is never on the call list.
-- Whoever is named is a single bare address. That it's spelled as you gave it, and which of several
-  spellings is chosen, are only tested.
+- Whoever is named is a single bare address.
 - A company is on the call list just if one of the reasons in "Whom to call today" applies, and has
-  the first that does. The person who's named belongs to it. Choosing the right person, even for a
-  call back, and the order of the lists are only tested.
-- A company is held just if it's neither cold nor on the call list. Its Why is only tested.
-- With no activity or outreach dated in between, a held company is on the call list on its Back on
+  the first that does. The person who's named belongs to it.
+- A company is held just if it's neither cold nor on the call list.
+- With no activity or outreach dated in between, a held company is on the call list on its "Back on"
   day and no sooner, or never if it has none.
 
-Of the files and the command:
+These are true of the sheets and the command:
 - A sheet of any of the four kinds that's refused, for any reason, leaves the Book as it was, with
   the same ids in use and the same count of repeats.
 - Each row that's read from CSV is offered to the Book. One that's refused either refuses its sheet
-  or is returned as skipped, and none is skipped unless you asked for that. Finding the rows and
-  their cells, refusing stray quotes, skipping only unmatched people, and printing those rows are
-  only tested. So is that an accepted sheet does just what its rows would do one by one.
+  or is returned as skipped, and none is skipped unless you asked for that.
 - The numbers in `rank`'s short list of reasons add up to the same total as the contributions.
-  Laying them out as text is only tested.
-
-## What's checked at run time
-- A playbook's bands, fade tables, outcomes and ranges, that each fast track's band is listed, and
-  that no action's name is blank or matches another's. `from_json` refuses a bad one, and code that
-  builds one panics.
-- Indexes, sums, and that whoever is named has a spelling. That nothing panics is only tested.
 
 ## What's only tested
-Generated cases are compared with four separate models:
-- One company, day by day: the exact points, that all of its activity up to the day is scored, the
-  bonus for roles, and each reason's `counted`, `over_cap`, `latest` and names of roles. The same
-  cases test that doing more never lowers a score, that a fast track comes last among equals, and
-  that fast tracks change nothing unless one is in force.
-- Several companies, with domains, ids and unmatched people, in any order and spelling: which
-  refusal a call gets, and each company's figures.
-- The profile: which criteria a company meets, and so its fit.
-- Both lists of `calls`: who is named and their role, the order, that no company is there twice, why
-  one is held, and the count of rows after the day. The same cases test that neither list changes
-  with the order of the rows, a repeated row, a late contact or a fast track that isn't in force.
+`stet test --scripts` tries these on examples, and many of them on generated cases too. None of them
+is proved.
 
-Other tests cover:
-- That the leads are the same in every detail, whenever each contact is added. Only which activity
-  a company has is proved, and not that its order makes no difference.
-- That a cell with several addresses never credits one company with another's people, and that an
-  attribute with two values is refused.
-- Reading the files, and what the command prints, including that the printed numbers add up, and
-  that exports with ids may overlap.
-- That a forecast is refused only if it would be after the year 9999.
-- That a new project can add the library, and run the example above.
-- Size: a script ranks 50,000 companies with a million activities, which takes about 3 seconds and
-  240 MB, or 400 MB with ids and half a million repeats. With 200,000 outreach rows, `calls` takes
-  about 3 seconds and 300 MB. Another script checks that long lists in the playbook, such as 500
-  actions or 5,000 words, take `rank` at most a few times as long as short ones.
+- **Reading the playbook.** The tests check that playbook.json's caps, fast tracks, waking actions
+  and other settings are read correctly.
+- **A company's fit.** A slow model checks which criteria a company meets. Other tests check that an
+  attribute that's given two different values is refused.
+- **The exact points.** A second model follows one company day by day. It checks that all of the
+  activity up to the day is scored, the bonus for roles, and each reason's `counted`, `over_cap`,
+  `latest` and names of roles. The same cases check that doing more never lowers a score, that a
+  fast track comes last among equals, and that fast tracks change nothing unless one is in force.
+- **Several companies together.** A third model has domains, ids and unmatched people, in any order
+  and spelling. It checks which refusal each row gets, and each company's figures. The same cases
+  check that the leads are the same in every detail, whenever each contact is added.
+- **Whom to ring.** A fourth model checks who is named, even for a call back, and their role. It
+  checks the order of both lists, that no company is there twice, why one is held, and the count of
+  rows after the day. The same cases check that neither list changes with the order of the rows, a
+  repeated row, a late contact or a fast track that isn't in force.
+- **Addresses.** The tests check which addresses count as bare, that whoever is named is spelled as
+  you gave them, and which of several spellings is chosen. They also check that a cell with several
+  addresses never credits one company with another's people.
+- **Reading the sheets.** The tests check finding the rows and their cells, refusing stray quotes,
+  skipping only unmatched people, and that exports with ids may overlap. They also check that an
+  accepted sheet does just what its rows would do one by one.
+- **What the command prints.** That includes its tables, its JSON, its warnings and skipped rows,
+  and that the printed numbers add up.
+- **Forecasts.** One is refused only if it would be after the year 9999.
+- **Size.** One script runs a million activities through the command. Another checks that long lists
+  in the playbook, such as 500 actions or 5,000 words, take `rank` at most a few times as long as
+  short ones.
+- **Using the library.** A script adds it to a new project, and runs the example above.
+- **That nothing panics.** Indexes and sums are checked as the program runs, and so is that whoever
+  is named has a spelling.
+
+A playbook is also checked as the program runs. That covers its bands, fade tables, outcomes and
+ranges, that each fast track's band is listed, and that no action's name is blank or matches
+another's. `from_json` refuses a bad playbook, and code that builds one panics.
+
+## Finding your way in the code
+[SPEC.md](SPEC.md) is the owner's brief. [NOTES.md](NOTES.md) has the rules that must always hold,
+and the finer points that this page leaves out.
+
+| Where | What's there |
+|-|-|
+| [src/leads/book.stet](src/leads/book.stet) | The Book, with a file in book/ for each of its jobs. Start with [ranking.stet](src/leads/book/ranking.stet) |
+| [src/leads/assessment.stet](src/leads/assessment.stet) | One company's score, band, reasons and forecast |
+| [src/leads/account.stet](src/leads/account.stet) | Whether one company is up for a call, and whom to ring there |
+| [src/main.stet](src/main.stet), [src/report.stet](src/report.stet) | The command, and its tables |
+| Each .tests file in src/leads | The library's tests, which share [samples.tests](src/leads/samples.tests) |
+| [src/tests/](src/tests) | The command's tests, on a simulated machine |
+| [test/](test) | Scripts that try the built command |
+
+A change has to pass `stet prove --thorough` and `stet test --thorough --scripts`.
