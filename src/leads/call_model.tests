@@ -1,5 +1,5 @@
 // Tries both lists on generated contacts, activity and outreach, against a slow model of "Whom to
-// call today" in README.md, and against rules 7, 10 to 12 and 14 in NOTES.md. The model takes only
+// call today" in README.md, and against rules 3, 7, 10 and 11 in NOTES.md. The model takes only
 // the leads from the library.
 import random
 import time { Date }
